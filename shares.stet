@@ -1,0 +1,64 @@
+// Divides a budget among keys. Every key is offered the same share. One that needs less is kept
+// whole, and what it leaves raises the share, down to which the others are thinned.
+
+import ./draws { Rate }
+
+pub type Count = Int where it >= 0
+
+// A number of events, with a fraction: when keys outnumber the budget, a share is less than one.
+pub type Volume = i128 where 1 <= it <= 1 << 96
+
+// A budget is no more events than an Int holds, which leaves room for a share of twice that.
+pub type Budget = i128 where 1 <= it <= 1 << 95
+
+pub const one_event: i128 = 1 << 32
+
+// The densest rate that brings `count` events within `share`, or the sparsest there is if none
+// does.
+pub fn rate_for(count: Count, share: Volume) -> Rate {
+  claim (result == 1) == (count * one_event <= share)
+
+  needed = (count * one_event + share - 1) / share
+  Int(needed.clamp(1, Int.max_value()))
+}
+
+// The share that brings keys with these counts nearest to the budget.
+pub fn fit_share(counts: [Count], budget: Budget) -> Volume {
+  // A key that needs no more than an even split is kept whole.
+  claim every count in counts {
+    if count * one_event * counts.size <= budget { rate_for(count, result) == 1 }
+  }
+
+  // Rates are whole, so volume moves in steps, and the step just over the budget may be the nearer.
+  // Without this, 101 events under a budget of 100 would be halved.
+  under = largest_share_within(counts, budget)
+  over = under + 1
+  shortfall = budget - volume_kept(counts, under)
+  excess = volume_kept(counts, over) - budget
+  if excess < shortfall { over } else { under }
+}
+
+// The search stops short of twice the budget, since a key that filled such a share would be further
+// from the budget than keeping nothing.
+fn largest_share_within(counts: [Count], budget: Budget) -> Volume {
+  even_split = max(budget / max(counts.size, 1), 1)
+  var fits: Volume = even_split, too_large: Volume = 2 * budget
+  while too_large - fits > 1 {
+    decreases too_large - fits
+
+    middle = (fits + too_large) / 2
+    if volume_kept(counts, middle) <= budget { fits = middle } else { too_large = middle }
+  }
+
+  fits
+}
+
+fn volume_kept(counts: [Count], share: Volume) -> i128 {
+  counts.sum(count => count * one_event / rate_for(count, share))
+}
+
+pub proof fn rarer_is_never_thinned_more(rarer: Count, commoner: Count, share: Volume) {
+  require rarer <= commoner
+
+  claim rate_for(rarer, share) <= rate_for(commoner, share)
+}
