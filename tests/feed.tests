@@ -1,0 +1,38 @@
+// Feeds a sampler with evenly spread traffic, an interval at a time.
+
+import sampler { Sampler, Settings }
+
+pub const interval = 10s
+
+// The time this long after the sampler was made.
+pub fn at(elapsed: Duration) -> MonotonicTime { MonotonicTime.distant_past() + 24h + elapsed }
+
+pub data Feed { sampler: Sampler, intervals: Int = 0, events: Int = 0 }
+pub data Kept { key: Text, weight: Int }
+
+pub fn Feed.new(settings: Settings) -> Feed { Feed { sampler: Sampler.new(settings, at(0s)) } }
+
+// Sends each key its number of events, all with new identifiers, and returns those that were kept.
+pub fn Feed.run_interval(edit self, load: [(Text, Int)]) -> List<Kept> {
+  ticks = 1000
+  var kept = List<Kept>()
+  for tick in 0..ticks {
+    now = at(interval * @intervals + interval * tick / ticks)
+    for (key, count) in load {
+      for _ in (count * tick / ticks)..(count * (tick + 1) / ticks) {
+        @events += 1
+        if @sampler.sample(key, "{@events}", now) is some(weight) {
+          kept.push(Kept { key, weight })
+        }
+      }
+    }
+  }
+
+  @intervals += 1
+  @sampler.advance(at(interval * @intervals))
+  kept
+}
+
+pub fn weights(kept: [Kept], key: Str) -> List<Int> {
+  kept.filter(event => event.key == key).map(event => event.weight)
+}

@@ -1,0 +1,52 @@
+import sampler { Sampler, Settings }
+import ./feed { Feed, at, interval, weights }
+
+test "traffic within the target is kept whole" {
+  var run = Feed.new(Settings { target: 100, interval })
+  for _ in 0..3 {
+    expect run.run_interval([("ok", 97), ("error", 3)]).size == 100
+  }
+}
+
+test "common keys are thinned to the target, and a rare one is kept whole" {
+  var run = Feed.new(Settings { target: 1010, interval })
+  load: List<(Text, Int)> = [("ok", 20_000), ("slow", 2000), ("error", 10)]
+  for _ in 0..5 { _ = run.run_interval(load) }
+  for _ in 0..5 {
+    kept = run.run_interval(load)
+    expect 900 <= kept.size <= 1100
+    expect weights(kept, "error") == List.filled(10, 1)
+    expect 17_000 <= weights(kept, "ok").sum() <= 23_000
+  }
+}
+
+test "a key that has become rare is whole again in the next interval" {
+  var run = Feed.new(Settings { target: 100, interval })
+  _ = run.run_interval([("ok", 5000)])
+  expect run.sampler.estimate("ok") == 5000 and run.sampler.rate("ok") >= 50
+  _ = run.run_interval([("ok", 5)])
+  expect run.sampler.estimate("ok") == 5 and run.sampler.rate("ok") == 1
+}
+
+test "a silence clears the counts, and intervals stay on their grid" {
+  var events = Sampler.new(Settings { target: 10, interval }, at(0s))
+  for n in 0..500 { _ = events.sample("ok", "{n}", at(9s)) }
+  expect events.sample("ok", "a", at(25s)) == 1
+  events.advance(at(30s - 1us))
+  expect events.kept == 1
+  events.advance(at(30s))
+  expect events.kept == 0
+}
+
+test "an event from an earlier time counts in the current interval" {
+  var events = Sampler.new(Settings { target: 10, interval }, at(0s))
+  for elapsed in [15s, 5s, -1h, 16s] { _ = events.sample("ok", "a", at(elapsed)) }
+  expect events.kept == 4
+}
+
+test "the ends of the ranges of times and targets work" {
+  settings = Settings { target: each(1, Int.max_value()), interval: 1us }
+  var events = Sampler.new(settings, MonotonicTime.distant_past())
+  expect events.sample("", "", MonotonicTime.distant_past()) == 1
+  expect events.sample("", "", MonotonicTime.distant_future()) == 1
+}
