@@ -23,6 +23,9 @@ pub data Settings {
   target: Target,
   interval: Interval,
 
+  // How many keys get a rate of their own in one interval. The rest share the overflow rate.
+  max_keys: Count = 500,
+
   // Samplers with the same salt keep the same identifiers. If outsiders choose the identifiers, use
   // a secret one, or they can pick some that are always kept, or never.
   salt: [u8; 16] = [0; 16],
@@ -44,7 +47,7 @@ pub type Sampler {
 pub fn Sampler.new(settings: Settings, now: MonotonicTime) -> Sampler {
   Sampler {
     settings,
-    traffic: Traffic.new(),
+    traffic: Traffic.new(settings.max_keys),
     share: shares.fit_share([], settings.target * one_event),
     interval_start: now,
   }
@@ -63,7 +66,20 @@ pub fn Sampler.sample(edit self, key: Str, id: [u8], now: MonotonicTime) -> Rate
 pub fn Sampler.rate(self, key: Str) -> Rate { shares.rate_for(@estimate(key), @share) }
 
 // How many events the key is thought to send in an interval, which is what its rate follows from.
+// For a key in the overflow, it's the whole overflow's.
 pub fn Sampler.estimate(self, key: Str) -> Count { @traffic.estimate(key) }
+
+// Whether the key would be judged at the overflow rate, because other keys have taken every place.
+pub fn Sampler.is_overflow(self, key: Str) -> Bool {
+  claim if result { @rate(key) == @overflow_rate() }
+
+  @traffic.is_overflow(key)
+}
+
+pub fn Sampler.overflow_rate(self) -> Rate { shares.rate_for(@traffic.overflow_estimate(), @share) }
+
+// The rate in force for each recent key that isn't in the overflow.
+pub fn Sampler.rates(self) -> Map<Text, Rate> { Map.of(@traffic.keys(), key => (key, @rate(key))) }
 
 // Recalculates the rates if the interval has ended. `sample` does this itself, so it's only needed
 // before reading rates after a silence. An earlier time counts as part of the current interval.
@@ -76,6 +92,6 @@ pub fn Sampler.advance(edit self, now: MonotonicTime) {
   @kept = 0
 
   // If more than one has ended then the last was empty, and the counts are out of date.
-  if intervals_ended > 1 { @traffic = Traffic.new() }
+  if intervals_ended > 1 { @traffic = Traffic.new(@settings.max_keys) }
   @share = shares.fit_share(@traffic.end_interval(), @settings.target * one_event)
 }

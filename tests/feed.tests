@@ -36,3 +36,8 @@ pub fn Feed.run_interval(edit self, load: [(Text, Int)]) -> List<Kept> {
 pub fn weights(kept: [Kept], key: Str) -> List<Int> {
   kept.filter(event => event.key == key).map(event => event.weight)
 }
+
+// A load of keys that no other round has.
+pub fn one_off_keys(round: Int, keys: Size, events_each: Int) -> List<(Text, Int)> {
+  List.filled_by(keys, n => ("{round}/{n}", events_each))
+}
