@@ -7,15 +7,15 @@
 pub module
 
 import ./draws
-import ./shares { Volume, one_event }
+import ./ledger { Ledger }
+import ./shares { Volume }
 import ./traffic { Traffic }
-
-pub type Count = shares.Count
 
 // One event in this many is kept, and each of those stands for this many.
 pub type Rate = draws.Rate
 
-pub type Target = Int where it >= 1
+pub type Count = shares.Count
+pub type Target = ledger.Target
 pub type Interval = Duration where it > 0s
 
 pub data Settings {
@@ -35,21 +35,26 @@ pub data Settings {
 // out of order.
 pub type Sampler {
   pub readonly settings: Settings,
-
-  // How many events have been kept in the current interval.
-  pub readonly kept: Count = 0,
+  ledger: Ledger,
   traffic: Traffic,
   share: Volume,
   interval_start: MonotonicTime,
+  latest: MonotonicTime,
+  recalculated_at: MonotonicTime,
+  kept_at_recalculation: Count = 0,
 }
 
 // The first interval starts at `now`, and every key starts out whole.
 pub fn Sampler.new(settings: Settings, now: MonotonicTime) -> Sampler {
+  unspent = Ledger.new(settings.target)
   Sampler {
     settings,
+    ledger: unspent,
     traffic: Traffic.new(settings.max_keys),
-    share: shares.fit_share([], settings.target * one_event),
+    share: shares.fit_share([], unspent.budget()),
     interval_start: now,
+    latest: now,
+    recalculated_at: now,
   }
 }
 
@@ -58,12 +63,16 @@ pub fn Sampler.sample(edit self, key: Str, id: [u8], now: MonotonicTime) -> Rate
   @advance(now)
   weight = draws.judge(id, @rate(key), @settings.salt)
   @traffic.add(key)
-  if weight is not none { @kept += 1 }
+  if weight is not none {
+    @ledger.add_kept()
+    if @ledger.is_surging(@kept_at_recalculation) { @tighten() }
+  }
+
   weight
 }
 
 // The rate in force: the key's next event is judged at it, unless the interval ends first.
-pub fn Sampler.rate(self, key: Str) -> Rate { shares.rate_for(@estimate(key), @share) }
+pub fn Sampler.rate(self, key: Str) -> Rate { @rate_at(@estimate(key)) }
 
 // How many events the key is thought to send in an interval, which is what its rate follows from.
 // For a key in the overflow, it's the whole overflow's.
@@ -76,22 +85,43 @@ pub fn Sampler.is_overflow(self, key: Str) -> Bool {
   @traffic.is_overflow(key)
 }
 
-pub fn Sampler.overflow_rate(self) -> Rate { shares.rate_for(@traffic.overflow_estimate(), @share) }
+pub fn Sampler.overflow_rate(self) -> Rate { @rate_at(@traffic.overflow_estimate()) }
+
+// A key that's being judged has at least that one event. If a new key counted as none, a flood of
+// new keys would all be kept, however small the share.
+fn Sampler.rate_at(self, estimate: Count) -> Rate { shares.rate_for(max(estimate, 1), @share) }
 
 // The rate in force for each recent key that isn't in the overflow.
 pub fn Sampler.rates(self) -> Map<Text, Rate> { Map.of(@traffic.keys(), key => (key, @rate(key))) }
 
+// How many events have been kept in the current interval.
+pub fn Sampler.kept(self) -> Count { @ledger.kept }
+
+// What earlier intervals kept beyond the target, and later ones haven't yet made up for.
+pub fn Sampler.overshoot(self) -> Count { @ledger.overshoot }
+
 // Recalculates the rates if the interval has ended. `sample` does this itself, so it's only needed
 // before reading rates after a silence. An earlier time counts as part of the current interval.
 pub fn Sampler.advance(edit self, now: MonotonicTime) {
+  @latest = max(@latest, now)
   elapsed = now - @interval_start
   if elapsed < @settings.interval { return }
 
   intervals_ended = elapsed / @settings.interval
   @interval_start += @settings.interval * intervals_ended
-  @kept = 0
+  @recalculated_at = @interval_start
+  @kept_at_recalculation = 0
+  @ledger.end_intervals(intervals_ended)
 
   // If more than one has ended then the last was empty, and the counts are out of date.
   if intervals_ended > 1 { @traffic = Traffic.new(@settings.max_keys) }
-  @share = shares.fit_share(@traffic.end_interval(), @settings.target * one_event)
+  @share = shares.fit_share(@traffic.end_interval(), @ledger.budget())
+}
+
+// Recalculates the rates ahead of the interval's end, from each key's pace since the last time.
+fn Sampler.tighten(edit self) {
+  estimates = @traffic.project(@latest - @recalculated_at, @settings.interval, @settings.target)
+  @share = min(@share, shares.fit_share(estimates, @ledger.surge_budget()))
+  @recalculated_at = @latest
+  @kept_at_recalculation = @ledger.kept
 }

@@ -3,11 +3,33 @@
 
 import ./shares { Count }
 
+// Events that arrive together have no pace to measure, so none is taken to last under 1/32 of an
+// interval. A steeper surge is caught by the recalculations that follow.
+const max_extrapolation = 32
+
 // `forecast` is how many events this interval was expected to bring, and `seen` how many it has.
-type Tally { forecast: Count = 0, seen: Count = 0 }
+// `recent` counts those since the last recalculation.
+type Tally { forecast: Count = 0, seen: Count = 0, recent: Count = 0 }
+
+fn Tally.add(edit self) {
+  @seen += 1
+  @recent += 1
+}
 
 // A key that outruns its forecast is thinned as it goes, without waiting for a recalculation.
 fn Tally.estimate(self) -> Count { max(@forecast, @seen) }
+
+// Raises the forecast to what a whole interval would bring at the pace of the last `window`.
+fn Tally.project(edit self, window: Duration, interval: Duration, rare_limit: Count) {
+  at_pace = if window > 0s and interval / window < max_extrapolation {
+    Int(i128(@recent) * interval.micros() / window.micros())
+  } else {
+    @recent * max_extrapolation
+  }
+
+  if @seen > rare_limit { @forecast = max(@forecast, at_pace) }
+  @recent = 0
+}
 
 // The last interval's counts are apart from the places, so that a key which never comes back
 // doesn't hold a place for an interval.
@@ -41,16 +63,30 @@ pub fn Traffic.keys(self) -> List<Text> {
 
 pub fn Traffic.add(edit self, key: Str) {
   if edit @current.get(key) is some(tally) {
-    tally.seen += 1
+    tally.add()
   } else if @is_overflow(key) {
-    @overflow.seen += 1
+    @overflow.add()
   } else {
-    @current[key] = Tally { forecast: @previous.get(key) else 0, seen: 1 }
+    @current[key] = Tally { forecast: @previous.get(key) else 0, seen: 1, recent: 1 }
   }
 }
 
-// Makes this interval's counts the forecast for the next, and returns them, with the overflow's as
-// one key's.
+// Raises the forecasts of keys that sped up in the last `window`, and returns every estimate. A key
+// that has had no more than an even split of `target` is left alone, since one event in a short
+// window would make a rare key look common.
+pub fn Traffic.project(
+  edit self,
+  window: Duration,
+  interval: Duration,
+  target: Count,
+) -> List<Count> {
+  even_split = target / (@current.size + 1)
+  for _, edit tally in @current { tally.project(window, interval, even_split) }
+  @overflow.project(window, interval, even_split)
+  @with_overflow(@current.map((_, tally) => tally.estimate()))
+}
+
+// Makes this interval's counts the forecast for the next, and returns them.
 pub fn Traffic.end_interval(edit self) -> List<Count> {
   @current.retain((_, tally) => tally.seen > 0)
   var counts = Map<Text, Count>()
@@ -64,8 +100,11 @@ pub fn Traffic.end_interval(edit self) -> List<Count> {
   @current.retain((key, _) => @previous.has(key))
   @previous = counts
   @overflow = Tally { forecast: @overflow.seen }
+  @with_overflow(@previous.values())
+}
 
-  var forecasts = @previous.values()
-  if @overflow.forecast > 0 { forecasts.push(@overflow.forecast) }
-  forecasts
+// The overflow competes for the budget as one more key.
+fn Traffic.with_overflow(self, take counts: List<Count>) -> List<Count> {
+  if @overflow_estimate() > 0 { counts.push(@overflow_estimate()) }
+  counts
 }

@@ -33,15 +33,15 @@ test "a silence clears the counts, and intervals stay on their grid" {
   for n in 0..500 { _ = events.sample("ok", "{n}", at(9s)) }
   expect events.sample("ok", "a", at(25s)) == 1
   events.advance(at(30s - 1us))
-  expect events.kept == 1
+  expect events.kept() == 1
   events.advance(at(30s))
-  expect events.kept == 0
+  expect events.kept() == 0
 }
 
 test "an event from an earlier time counts in the current interval" {
   var events = Sampler.new(Settings { target: 10, interval }, at(0s))
   for elapsed in [15s, 5s, -1h, 16s] { _ = events.sample("ok", "a", at(elapsed)) }
-  expect events.kept == 4
+  expect events.kept() == 4
 }
 
 test "the ends of the ranges of times and targets work" {

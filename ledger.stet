@@ -1,0 +1,65 @@
+// Keeps account of volume against the target, and sets the budget that pays back any overshoot.
+
+import ./shares { Budget, Count, one_event }
+
+pub type Target = Int where it >= 1
+
+// Overshoot beyond this many targets is written off. Otherwise one accident, such as a kept
+// identifier that's sent a million times, would starve even the rare keys for days.
+const max_targets_owed = 9
+
+pub type Ledger {
+  pub readonly target: Target,
+
+  // The events that have been kept in the current interval.
+  pub readonly kept: Count = 0,
+
+  // What earlier intervals kept beyond the target, and later ones haven't yet made up for.
+  pub readonly overshoot: Count = 0,
+}
+  claim @overshoot <= max_targets_owed * @target
+
+pub fn Ledger.new(target: Target) -> Ledger { Ledger { target } }
+
+pub fn Ledger.add_kept(edit self) { @kept += 1 }
+
+// Closes the current interval, and any empty ones that followed it.
+pub fn Ledger.end_intervals(edit self, intervals: Count) {
+  // Overshoot is carried in full up to the limit, and a shortfall is never saved up.
+  spec unpaid = old @overshoot + old @kept - intervals * old @target
+  claim @overshoot == if unpaid < 0 { 0 } else { min(unpaid, 9 * @target) }
+  claim @kept == 0
+
+  owed = i128(@overshoot) + @kept - i128(intervals) * @target
+  @overshoot = Int(owed.clamp(0, i128(@target) * max_targets_owed))
+  @kept = 0
+}
+
+// The volume to plan for at the start of an interval.
+pub fn Ledger.budget(self) -> Budget {
+  claim if @overshoot == 0 { result == @target * one_event } else { result < @target * one_event }
+  claim result * 11 > @target * one_event
+
+  budget_owing(@target, @overshoot)
+}
+
+// The pace to hold for the rest of an interval whose budget is spent, as a volume per interval.
+pub fn Ledger.surge_budget(self) -> Budget { budget_owing(@target, i128(@overshoot) + @kept) }
+
+// Whether enough has been kept to call for an early recalculation, given how much had been kept at
+// the last one. The margin stops chance from passing for a surge, and spaces recalculations out.
+pub fn Ledger.is_surging(self, kept_at_recalculation: Count) -> Bool {
+  claim if @overshoot == 0 and @kept <= @target { not result }
+
+  margin = @target * one_event / 8
+  (@kept - kept_at_recalculation) * one_event > margin and @kept * one_event > @budget() + margin
+}
+
+// This is target² / (target + owed). That's about `target - owed` while little is owed, but it
+// never falls to nothing, so there's always room for rare keys.
+fn budget_owing(target: Target, owed: i128) -> Budget {
+  require owed >= 0
+
+  fraction = target * one_event / (target + owed)
+  target * max(fraction, 1)
+}

@@ -1,0 +1,16 @@
+fn after_keeping(kept: Count, intervals: Count) -> (Int, Int) {
+  var ledger = Ledger { target: 100, kept }
+  ledger.end_intervals(intervals)
+  (ledger.overshoot, Int((ledger.budget() + one_event / 2) / one_event))
+}
+
+// Each result is the overshoot, and the next budget to the nearest event.
+test after_keeping {
+  40, 1        => (0, 100)
+  100, 1       => (0, 100)
+  105, 1       => (5, 95)
+  200, 1       => (100, 50)
+  250, 2       => (50, 67)
+  250, 3       => (0, 100)
+  1_000_000, 1 => (900, 10)
+}

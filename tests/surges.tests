@@ -1,0 +1,59 @@
+import sampler { Sampler, Settings }
+import ./feed { Feed, at, interval, one_off_keys, weights }
+
+const usual: List<(Text, Int)> = [("ok", 2000), ("error", 5)]
+
+fn settled() -> Feed {
+  var run = Feed.new(Settings { target: 400, interval })
+  for _ in 0..6 { _ = run.run_interval(usual) }
+  run
+}
+
+test "a hundredfold surge keeps under twice the target, and spares the rare key" {
+  var run = settled()
+  kept = run.run_interval(usual + [(each("ok", "new"), 200_000)])
+  expect 400 <= kept.size < 800
+  expect weights(kept, "error") == List.filled(5, 1)
+  expect 160_000 <= kept.sum(event => event.weight) <= 240_000
+}
+
+test "a surge in one instant is held too, wherever it falls in the interval" {
+  var events = settled().sampler
+  now = at(interval * 6 + each(0s, 5s, interval - 1us))
+  for n in 0..5 { expect events.sample("error", "{n}", now) == 1 }
+  for n in 0..200_000 { _ = events.sample("ok", "{n}", now) }
+  expect 400 <= events.kept() < 800
+  expect events.rate("error") == 1 and events.rate("never seen") == 1
+}
+
+test "a surge's rate comes from its pace, and not just from its count so far" {
+  var events = Sampler.new(Settings { target: 80, interval }, at(0s))
+  for n in 1..=91 { expect events.sample("ok", "{n}", at(10ms * n)) == 1 }
+
+  // The budget is now 80² / (80 + 91), or 37.4 events.
+  expect events.estimate("ok") == 1000 and events.rate("ok") == 27
+}
+
+test "a late event doesn't make a surge look steeper" {
+  var events = Sampler.new(Settings { target: 80, interval }, at(0s))
+  for n in 1..=90 { _ = events.sample("ok", "{n}", at(5s)) }
+  _ = events.sample("ok", "late", at(0s))
+  expect events.estimate("ok") == 182
+}
+
+test "steady traffic that comes in one batch each interval isn't taken for a surge" {
+  var events = Sampler.new(Settings { target: 1000, interval }, at(0s))
+  for round in 0..10 {
+    for n in 0..10_000 { _ = events.sample("ok", "{round}/{n}", at(interval * round)) }
+    if round >= 5 {
+      expect 850 <= events.kept() <= 1150 and events.estimate("ok") == 10_000
+    }
+  }
+}
+
+test "a flood of new keys is held to the target, even when there are places for them all" {
+  var run = Feed.new(Settings { target: 50, interval })
+  var total = 0
+  for round in 0..12 { total += run.run_interval(one_off_keys(round, 300, 1)).size }
+  expect 540 <= total <= 660
+}
