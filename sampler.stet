@@ -60,6 +60,13 @@ pub fn Sampler.new(settings: Settings, now: MonotonicTime) -> Sampler {
 
 // Counts an event and judges it. Returns its weight if it's to be kept, and none if not.
 pub fn Sampler.sample(edit self, key: Str, id: [u8], now: MonotonicTime) -> Rate? {
+  // The event is judged at the rate that's in force at `now`, which is also its weight.
+  spec rate = advanced(old self, now).rate(key)
+  claim result == draws.judge(id, rate, old @settings.salt)
+  claim if result is some(weight) { weight == rate }
+  claim if rate == 1 { result == 1 }
+  claim @kept() == advanced(old self, now).kept() + Int(result is not none)
+
   @advance(now)
   weight = draws.judge(id, @rate(key), @settings.salt)
   @traffic.add(key)
@@ -103,6 +110,23 @@ pub fn Sampler.overshoot(self) -> Count { @ledger.overshoot }
 // Recalculates the rates if the interval has ended. `sample` does this itself, so it's only needed
 // before reading rates after a silence. An earlier time counts as part of the current interval.
 pub fn Sampler.advance(edit self, now: MonotonicTime) {
+  spec ended = (now - old @interval_start) / (old @settings).interval
+  spec keys = (old @traffic).places_taken() + 1
+
+  // The new rates follow from the counts of the interval that has just ended.
+  claim if ended == 1 {
+    every key: Text {
+      @is_overflow(key) or @estimate(key) == (old @traffic).seen(key)
+    }
+  }
+
+  // However common the others were, a key that needs no more than an even split is whole.
+  claim if ended >= 1 {
+    every key: Text {
+      if max(@estimate(key), 1) * keys * shares.one_event <= @ledger.budget() { @rate(key) == 1 }
+    }
+  }
+
   @latest = max(@latest, now)
   elapsed = now - @interval_start
   if elapsed < @settings.interval { return }
@@ -120,8 +144,16 @@ pub fn Sampler.advance(edit self, now: MonotonicTime) {
 
 // Recalculates the rates ahead of the interval's end, from each key's pace since the last time.
 fn Sampler.tighten(edit self) {
+  claim every key: Text { @rate(key) >= (old self).rate(key) }
+
   estimates = @traffic.project(@latest - @recalculated_at, @settings.interval, @settings.target)
   @share = min(@share, shares.fit_share(estimates, @ledger.surge_budget()))
   @recalculated_at = @latest
   @kept_at_recalculation = @ledger.kept
+}
+
+// A claim can't make a call that edits, so claims use this in place of `advance`.
+fn advanced(take sampler: Sampler, now: MonotonicTime) -> Sampler {
+  sampler.advance(now)
+  sampler
 }

@@ -25,6 +25,7 @@ pub fn rate_for(count: Count, share: Volume) -> Rate {
 // The share that brings keys with these counts nearest to the budget.
 pub fn fit_share(counts: [Count], budget: Budget) -> Volume {
   // A key that needs no more than an even split is kept whole.
+  claim result >= budget / max(counts.size, 1)
   claim every count in counts {
     if count * one_event * counts.size <= budget { rate_for(count, result) == 1 }
   }

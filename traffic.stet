@@ -61,7 +61,15 @@ pub fn Traffic.keys(self) -> List<Text> {
   @current.keys() + awaited
 }
 
+// The events that have been counted in this interval under the key's own name.
+pub spec fn Traffic.seen(self, key: Str) -> Int { @current.get(key)?.seen else 0 }
+
+pub spec fn Traffic.places_taken(self) -> Int { @current.size }
+
 pub fn Traffic.add(edit self, key: Str) {
+  claim if not (old self).is_overflow(key) { @seen(key) == (old self).seen(key) + 1 }
+  claim every other: Text { other == key or @seen(other) == (old self).seen(other) }
+
   if edit @current.get(key) is some(tally) {
     tally.add()
   } else if @is_overflow(key) {
@@ -80,6 +88,8 @@ pub fn Traffic.project(
   interval: Duration,
   target: Count,
 ) -> List<Count> {
+  claim every key: Text { @estimate(key) >= (old self).estimate(key) }
+
   even_split = target / (@current.size + 1)
   for _, edit tally in @current { tally.project(window, interval, even_split) }
   @overflow.project(window, interval, even_split)
@@ -88,6 +98,10 @@ pub fn Traffic.project(
 
 // Makes this interval's counts the forecast for the next, and returns them.
 pub fn Traffic.end_interval(edit self) -> List<Count> {
+  claim result.size <= (old self).places_taken() + 1
+  claim every key: Text { @seen(key) == 0 }
+  claim every key: Text { @is_overflow(key) or @estimate(key) == (old self).seen(key) }
+
   @current.retain((_, tally) => tally.seen > 0)
   var counts = Map<Text, Count>()
   for key, edit tally in @current {
