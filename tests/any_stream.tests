@@ -1,0 +1,49 @@
+// Checks the rules against plain bookkeeping, on generated streams with few enough keys that each
+// has a place.
+
+import sampler { Sampler, Settings }
+import ./feed { at, interval }
+
+type Kind = ok | slow | error
+type Step = send(Kind, u8) | wait(u8)
+type SmallTarget = Int where 1 <= it <= 200
+
+test "the rules hold for any stream" (target: SmallTarget, steps: List<Step>) {
+  var events = Sampler.new(Settings { target, interval, max_keys: 3 }, at(0s))
+  var elapsed = 0s, interval_end = interval, counts = [0; 3], sent = 0, kept = 0, owed = 0
+  for step in steps {
+    match step {
+      :send(kind, count) => for _ in 0..count {
+        sent += 1
+        counts[Int(kind)] += 1
+        rate = events.rate(kind.name)
+        if events.sample(kind.name, "{sent}", at(elapsed)) is some(weight) {
+          expect weight == rate
+          kept += 1
+        }
+      }
+      :wait(tenths) => {
+        elapsed += 100ms * tenths
+        events.advance(at(elapsed))
+        while elapsed >= interval_end {
+          owed = (owed + kept - target).clamp(0, 9 * target)
+          interval_end += interval
+          if elapsed < interval_end { expect_rates_follow(events, counts) }
+          counts = [0; 3]
+          kept = 0
+        }
+      }
+    }
+
+    expect events.kept() == kept and events.overshoot() == owed
+  }
+}
+
+fn expect_rates_follow(events: Sampler, counts: [Int; 3]) {
+  for a in Kind.all {
+    expect events.estimate(a.name) == counts[Int(a)]
+    for b in Kind.all {
+      if counts[Int(a)] <= counts[Int(b)] { expect events.rate(a.name) <= events.rate(b.name) }
+    }
+  }
+}
