@@ -25,13 +25,15 @@ pub fn Ledger.add_kept(edit self) { @kept += 1 }
 
 // Closes the current interval, and any empty ones that followed it.
 pub fn Ledger.end_intervals(edit self, intervals: Count) {
+  require intervals >= 1
+
   // Overshoot is carried in full up to the limit, and a shortfall is never saved up.
-  spec unpaid = old @overshoot + old @kept - intervals * old @target
-  claim @overshoot == if unpaid < 0 { 0 } else { min(unpaid, 9 * @target) }
+  spec unpaid = old @overshoot + old @kept - old @target
+  claim @overshoot == max(min(unpaid, 9 * @target) - (intervals - 1) * @target, 0)
   claim @kept == 0
 
-  owed = i128(@overshoot) + @kept - i128(intervals) * @target
-  @overshoot = Int(owed.clamp(0, i128(@target) * max_targets_owed))
+  owed = min(i128(@overshoot) + @kept - @target, i128(@target) * max_targets_owed)
+  @overshoot = Int(max(owed - i128(intervals - 1) * @target, 0))
   @kept = 0
 }
 
