@@ -12,3 +12,11 @@
 4. A key that needs no more than an even split of the budget is kept whole.
 5. Volume stays near the target: a surge is tightened before its interval ends, and overshoot is paid back.
 6. However many keys arrive, only a set number are tracked, and the rest share one rate.
+
+## Other rules
+- Places go to the first keys that arrive in an interval, except that a key which had a place and events in both of the last two intervals keeps its own. So if regular keys fill every place, new ones stay in the overflow.
+- Intervals are laid end to end from the time that the sampler was made. An event with an earlier time than the last counts in the current interval.
+- An interval with no events clears every count, and pays back one target of overshoot.
+- An interval's budget is target² / (target + overshoot). In a surge, all that the interval has kept so far counts as overshoot too.
+- A surge's pace is projected to at most 32 times the events that it was measured from, and not at all for a key that has had no more than an even split of the target.
+- Keys and identifiers are compared byte for byte, and may be empty. An identifier that's repeated counts as an event each time.
