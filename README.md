@@ -44,7 +44,7 @@ A sampler is a plain value that uses no ports. To replay recorded events, pass a
 - **Shares.** Every key is offered the same share of the budget. One that needs less is kept whole, and the rest divide what it leaves. Rates are whole numbers, so the plan can miss the budget by up to a third, when traffic is only a little over it.
 - **Surges.** Once an interval has kept its budget and an eighth of the target more, rates are recalculated early from each key's pace, and again after every further eighth. An interval with a surge, like a busy first one, typically keeps 1.5 to 2 times the target, and more if hundreds of keys are new at once.
 - **Overshoot.** What's kept beyond the target lowers the following budgets until it's paid back, up to nine targets' worth.
-- **Falls.** Rates loosen only when an interval ends, so the interval in which traffic drops sharply keeps well under the target.
+- **Falls.** A fall in traffic is noticed only when its interval ends, so the interval in which traffic drops sharply keeps well under the target.
 
 ## What's proved
 These hold for every call that returns.

@@ -1,5 +1,6 @@
 // Laws that compare several calls of the package. This file is only here for its proofs.
 
+import ./draws
 import ./sampler { Sampler }
 
 // This holds of every sampler, and so after each recalculation and between them.
@@ -25,5 +26,14 @@ pub fn is_kept_at_denser_rate(
   sparse.advance(now)
   dense.advance(now)
   if dense.rate(dense_key) > sparse.rate(sparse_key) { return true }
-  sparse.sample(sparse_key, id, now) is none or dense.sample(dense_key, id, now) is not none
+
+  spec sparse_rate = sparse.rate(sparse_key)
+  spec dense_rate = dense.rate(dense_key)
+  spec salt = sparse.settings.salt
+  sparse_weight = sparse.sample(sparse_key, id, now)
+  prove sparse_weight == draws.judge(id, sparse_rate, salt)
+  dense_weight = dense.sample(dense_key, id, now)
+  prove dense_weight == draws.judge(id, dense_rate, salt)
+  proof draws.kept_at_every_denser_rate(id, sparse_rate, dense_rate, salt)
+  sparse_weight is none or dense_weight is not none
 }

@@ -43,6 +43,7 @@ pub type Sampler {
   recalculated_at: MonotonicTime,
   kept_at_recalculation: Count = 0,
 }
+  claim @ledger.target == @settings.target and @traffic.max_keys == @settings.max_keys
 
 // The first interval starts at `now`, and every key starts out whole.
 pub fn Sampler.new(settings: Settings, now: MonotonicTime) -> Sampler {
@@ -61,11 +62,19 @@ pub fn Sampler.new(settings: Settings, now: MonotonicTime) -> Sampler {
 // Counts an event and judges it. Returns its weight if it's to be kept, and none if not.
 pub fn Sampler.sample(edit self, key: Str, id: [u8], now: MonotonicTime) -> Rate? {
   // The event is judged at the rate that's in force at `now`, which is also its weight.
-  spec rate = advanced(old self, now).rate(key)
+  spec before = advanced(old self, now)
+  spec rate = before.rate(key)
   claim result == draws.judge(id, rate, old @settings.salt)
   claim if result is some(weight) { weight == rate }
   claim if rate == 1 { result == 1 }
-  claim @kept() == advanced(old self, now).kept() + Int(result is not none)
+
+  // It's counted once, under its own key, whether or not it's kept.
+  claim before.is_overflow(key) or @traffic.seen(key) == before.traffic.seen(key) + 1
+  claim every other: Text {
+    other == key or @traffic.seen(other) == before.traffic.seen(other)
+  }
+
+  claim @kept() == before.kept() + Int(result is not none) and @overshoot() == before.overshoot()
 
   @advance(now)
   weight = draws.judge(id, @rate(key), @settings.salt)
@@ -112,6 +121,14 @@ pub fn Sampler.overshoot(self) -> Count { @ledger.overshoot }
 pub fn Sampler.advance(edit self, now: MonotonicTime) {
   spec ended = (now - old @interval_start) / (old @settings).interval
   spec keys = (old @traffic).places_taken() + 1
+  spec target = (old @settings).target
+  spec unpaid = (old self).overshoot() + (old self).kept() - target
+
+  claim @settings == old @settings and now - @interval_start < @settings.interval
+  claim if ended < 1 { identical(self, Sampler { ..old self, latest: @latest }) }
+  claim if ended >= 1 {
+    @overshoot() == max(min(unpaid, 9 * target) - (ended - 1) * target, 0)
+  }
 
   // The new rates follow from the counts of the interval that has just ended.
   claim if ended == 1 {

@@ -89,6 +89,7 @@ pub fn Traffic.project(
   target: Count,
 ) -> List<Count> {
   claim every key: Text { @estimate(key) >= (old self).estimate(key) }
+  claim every key: Text { @seen(key) == (old self).seen(key) }
 
   even_split = target / (@current.size + 1)
   for _, edit tally in @current { tally.project(window, interval, even_split) }
