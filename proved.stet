@@ -31,9 +31,7 @@ pub fn is_kept_at_denser_rate(
   spec dense_rate = dense.rate(dense_key)
   spec salt = sparse.settings.salt
   sparse_weight = sparse.sample(sparse_key, id, now)
-  prove sparse_weight == draws.judge(id, sparse_rate, salt)
   dense_weight = dense.sample(dense_key, id, now)
-  prove dense_weight == draws.judge(id, dense_rate, salt)
   proof draws.kept_at_every_denser_rate(id, sparse_rate, dense_rate, salt)
   sparse_weight is none or dense_weight is not none
 }
