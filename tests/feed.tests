@@ -4,6 +4,9 @@ import sampler { Sampler, Settings }
 
 pub const interval = 10s
 
+// Under the default salt, this identifier is kept at every rate up to one in a million.
+pub const lucky_id = "lucky-1269681"
+
 // The time this long after the sampler was made.
 pub fn at(elapsed: Duration) -> MonotonicTime { MonotonicTime.distant_past() + 24h + elapsed }
 

@@ -20,6 +20,14 @@ test "common keys are thinned to the target, and a rare one is kept whole" {
   }
 }
 
+test "a common key keeps its rate after its first event of the next interval" {
+  var run = Feed.new(Settings { target: 100, interval })
+  _ = run.run_interval([("ok", 5000)])
+  rate = run.sampler.rate("ok")
+  _ = run.sampler.sample("ok", "first", at(interval))
+  expect run.sampler.estimate("ok") == 5000 and run.sampler.rate("ok") == rate
+}
+
 test "a key that has become rare is whole again in the next interval" {
   var run = Feed.new(Settings { target: 100, interval })
   _ = run.run_interval([("ok", 5000)])

@@ -1,5 +1,5 @@
 import sampler { Sampler, Settings }
-import ./feed { Feed, at, interval, one_off_keys, weights }
+import ./feed { Feed, at, interval, lucky_id, one_off_keys, weights }
 
 const usual: List<(Text, Int)> = [("ok", 2000), ("error", 5)]
 
@@ -32,6 +32,38 @@ test "a surge's rate comes from its pace, and not just from its count so far" {
 
   // The budget is now 80² / (80 + 91), or 37.4 events.
   expect events.estimate("ok") == 1000 and events.rate("ok") == 27
+}
+
+test "a surge of excess keys gets its rate from their pace together" {
+  var events = Sampler.new(Settings { target: 80, interval, max_keys: 0 }, at(0s))
+  for n in 1..=91 { expect events.sample("key {n}", "{n}", at(10ms * n)) == 1 }
+  expect events.estimate("never seen") == 1000 and events.overflow_rate() == 27
+}
+
+test "a surge after an earlier one is caught just as soon" {
+  var events = Sampler.new(Settings { target: 80, interval }, at(0s))
+
+  // The empty interval between them clears the first one's count, and pays back its overshoot.
+  for start in [0s, interval * 2] {
+    for n in 1..=90 { _ = events.sample("ok", "{n}", at(start + 10ms * n)) }
+    expect events.estimate("ok") == 90 and events.rate("ok") == 1
+    _ = events.sample("ok", "91", at(start + 910ms))
+    expect events.estimate("ok") == 1000 and events.rate("ok") == 27
+  }
+}
+
+test "a surge while overshoot is owed is caught sooner, and held tighter" {
+  var events = Sampler.new(Settings { target: 80, interval }, at(0s))
+  for _ in 0..240 { _ = events.sample("ok", lucky_id, at(0s)) }
+  events.advance(at(interval * 2))
+  expect events.overshoot() == 80
+
+  // The budget starts at 80² / (80 + 80), or 40 events, and falls to 80² / (80 + 80 + 51), or 30.3.
+  for n in 1..=51 {
+    expect events.sample("ok", "{n}", at(interval * 2 + 10ms * n)) == 1
+  }
+
+  expect events.estimate("ok") == 1000 and events.rate("ok") == 33
 }
 
 test "a late event doesn't make a surge look steeper" {
