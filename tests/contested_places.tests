@@ -1,0 +1,117 @@
+// Runs the sampler beside the model, on generated streams that may have more keys than places.
+
+import random
+import sampler { Sampler, Settings }
+import ./feed { at, interval, lucky_id }
+import ./model { Model }
+
+type Kind = a | b | c | d | e
+type SmallTarget = Int where 1 <= it <= 200
+type Places = Int where 0 <= it <= 5
+
+// `repeat` sends an identifier that's always kept, and `late` an event from an interval ago.
+type Step = send(Kind, u8) | repeat(Kind, u8) | late(Kind) | wait(u8) | next_interval
+
+type Pair { events: Sampler, model: Model, now: Duration = 0s, sent: Int = 0 }
+
+fn Pair.new(target: SmallTarget, max_keys: Places) -> Pair {
+  settings = Settings { target, interval, max_keys }
+  Pair { events: Sampler.new(settings, at(0s)), model: Model.new(settings) }
+}
+
+fn Pair.run(edit self, step: Step) {
+  match step {
+    :send(kind, count) => for _ in 0..count { @send(kind, "{@sent}", @now) }
+    :repeat(kind, count) => for _ in 0..count { @send(kind, lucky_id, @now) }
+    :late(kind) => @send(kind, "{@sent}", @now - interval)
+    // The sampler only learns of this wait from the next event.
+    :wait(tenths) => @now += 100ms * tenths
+    :next_interval => {
+      @now = interval * (@now / interval + 1)
+      @events.advance(at(@now))
+      @model.advance(@now)
+    }
+  }
+
+  @expect_agreement()
+  @expect_rare_keys_spared()
+}
+
+fn Pair.send(edit self, kind: Kind, id: Str, time: Duration) {
+  @model.advance(time)
+  rate = @model.rate(@model.counter(kind.name))
+  weight = @events.sample(kind.name, id, at(time))
+  expect weight == rate or (weight is none and rate > 1)
+  @model.add(kind.name, weight is not none)
+  @sent += 1
+}
+
+fn Pair.expect_agreement(self) {
+  expect @events.kept() == @model.current.kept and @events.overshoot() == @model.overshoot
+  expect @events.overflow_rate() == @model.rate(:overflow)
+  rates = @events.rates()
+  for kind in Kind.all {
+    counter = @model.counter(kind.name)
+    expect @events.is_overflow(kind.name) == (counter is :overflow)
+    expect @events.estimate(kind.name) == @model.estimate(counter)
+    expect @events.rate(kind.name) == @model.rate(counter)
+    if counter is :overflow or @model.need(counter) == 0 {
+      expect not rates.has(kind.name)
+    } else {
+      expect rates.get(kind.name) == @model.rate(counter)
+    }
+  }
+}
+
+// This uses just the model's counts, so it doesn't rely on how either of them sets a rate.
+fn Pair.expect_rare_keys_spared(self) {
+  target = @model.settings.target
+  budget = target * target / (target + @model.overshoot + @model.recalculation.kept)
+  even_split = budget / (max(@model.last.places.size, @model.current.places.size) + 1)
+  for kind in Kind.all {
+    need = max(@model.need(@model.counter(kind.name)), 1)
+    if need <= even_split { expect @events.rate(kind.name) == 1 }
+  }
+}
+
+test "the sampler agrees with the model on any stream" (
+  target: SmallTarget,
+  max_keys: Places,
+  steps: List<Step>,
+) {
+  var pair = Pair.new(target, max_keys)
+  for step in steps { pair.run(step) }
+}
+
+// Most of these are small bursts and short waits, so that an interval holds several.
+fn busy_step(edit rng: random.Rng) -> Step {
+  kind = Kind.all[rng.below(Kind.all.size)]
+  match rng.below(16) {
+    0..=5 => :send(kind, u8(rng.below(6)))
+    6..=8 => :send(kind, u8(rng.below(60)))
+    9 => :repeat(kind, u8(rng.below(20)))
+    10 => :late(kind)
+    11..=14 => :wait(u8(rng.below(12)))
+    else => :next_interval
+  }
+}
+
+// A generated list is seldom long enough for a key to earn a place and then lose it.
+test "they agree on a long stream in which keys gain, keep and lose places" {
+  var pair = Pair.new(each(4, 24, 60), each(1, 2, 3)), rng = random.new(1)
+  var gained = 0, held = 0, lost = 0, overflow_surges = 0
+  for _ in 0..2000 {
+    step = busy_step(edit rng)
+    if step is :next_interval {
+      (last, current) = (pair.model.last, pair.model.current)
+      gained += current.places.count(key => not last.places.has(key))
+      lost += last.places.count(key => pair.events.is_overflow(key))
+      overflow_surges += Int(pair.model.estimate(:overflow) > pair.model.need(:overflow))
+    }
+
+    pair.run(step)
+    if step is :next_interval { held += pair.model.current.places.size }
+  }
+
+  expect gained >= 10 and held >= 10 and lost >= 10 and overflow_surges >= 10
+}

@@ -1,0 +1,119 @@
+// A slow, plain sampler that follows README.md and NOTES.md, for the real one to be compared with.
+// They must share no code, or one slip would change both.
+
+import sampler { Settings }
+
+// Budgets and shares are in fractions of an event, as fine as the sampler's, so they round alike.
+const one_event = 1 << 32
+
+// What an event is counted under.
+pub type Counter = own(Text) | overflow
+
+// What has happened in one interval.
+pub data Period {
+  places: List<Text> = [],
+  counts: Map<Counter, Int> = Map(),
+  paces: Map<Counter, Int> = Map(),
+  kept: Int = 0,
+}
+
+pub fn Period.count(self, counter: Counter) -> Int { @counts.get(counter) else 0 }
+
+// The latest recalculation, and the events that have come since.
+pub data Recalculation { time: Duration = 0s, kept: Int = 0, since: Map<Counter, Int> = Map() }
+
+pub data Model {
+  settings: Settings,
+  share: Int,
+  overshoot: Int = 0,
+  latest: Duration = 0s,
+  start: Duration = 0s,
+  current: Period = Period {},
+  last: Period = Period {},
+  recalculation: Recalculation = Recalculation {},
+}
+
+pub fn Model.new(settings: Settings) -> Model {
+  Model { settings, share: fit_share([], settings.target * one_event) }
+}
+
+pub fn Model.counter(self, key: Str) -> Counter {
+  has_room = @current.places.has(key) or @current.places.size < @settings.max_keys
+  if has_room { :own(key) } else { :overflow }
+}
+
+// The count in the last interval, or so far in this one if that's more.
+pub fn Model.need(self, counter: Counter) -> Int {
+  max(@last.count(counter), @current.count(counter))
+}
+
+pub fn Model.estimate(self, counter: Counter) -> Int {
+  max(@need(counter), @current.paces.get(counter) else 0)
+}
+
+pub fn Model.rate(self, counter: Counter) -> Int { rate_for(max(@estimate(counter), 1), @share) }
+
+fn Model.budget(self) -> Int {
+  target = @settings.target
+  target * (target * one_event / (target + @overshoot + @recalculation.kept))
+}
+
+// Ends the intervals one at a time, even the empty ones.
+pub fn Model.advance(edit self, now: Duration) {
+  @latest = max(@latest, now)
+  while now >= @start + @settings.interval {
+    @start += @settings.interval
+    @overshoot = (@overshoot + @current.kept - @settings.target).clamp(0, 9 * @settings.target)
+    places = @current.places.filter(key => {
+      @current.count(:own(key)) > 0 and @last.count(:own(key)) > 0
+    })
+
+    @last = replace(edit @current, Period { places })
+    @recalculation = Recalculation { time: @start }
+    @share = fit_share(@last.counts.values(), @budget())
+  }
+}
+
+pub fn Model.add(edit self, key: Str, is_kept: Bool) {
+  counter = @counter(key)
+  if counter is not :overflow { @current.places.push_unique(key) }
+  @current.counts.increment(counter)
+  @recalculation.since.increment(counter)
+  @current.kept += Int(is_kept)
+
+  allowed = max(@budget(), @recalculation.kept * one_event)
+  if (@current.kept * one_event - allowed) * 8 > @settings.target * one_event { @tighten() }
+}
+
+fn Model.tighten(edit self) {
+  var counters = @current.places.map(key => Counter.own(key))
+  if @need(:overflow) > 0 { counters.push(:overflow) }
+
+  window = (@latest - @recalculation.time).micros()
+  for counter in counters {
+    if @current.count(counter) * (@current.places.size + 1) <= @settings.target { continue }
+    events = @recalculation.since.get(counter) else 0
+    pace = min(events * @settings.interval.micros() / max(window, 1), events * 32)
+    @current.paces[counter] = max(pace, @current.paces.get(counter) else 0)
+  }
+
+  @recalculation = Recalculation { time: @latest, kept: @current.kept }
+  @share = min(@share, fit_share(counters.map(counter => @estimate(counter)), @budget()))
+}
+
+fn rate_for(count: Int, share: Int) -> Int { max((count * one_event).ceil_div(share), 1) }
+
+fn volume(counts: [Int], share: Int) -> Int {
+  counts.sum(count => count * one_event / rate_for(count, share))
+}
+
+// The largest share that fits, short of twice the budget, or the next if that comes nearer.
+fn fit_share(counts: [Int], budget: Int) -> Int {
+  var share = 0
+  for bit in reverse 0..48 {
+    larger = share + (1 << bit)
+    if larger < 2 * budget and volume(counts, larger) <= budget { share = larger }
+  }
+
+  share + Int(volume(counts, share + 1) - budget < budget - volume(counts, share))
+}
