@@ -47,6 +47,9 @@ pub type Sampler {
 
 // The first interval starts at `now`, and every key starts out whole.
 pub fn Sampler.new(settings: Settings, now: MonotonicTime) -> Sampler {
+  claim result.settings == settings and result.kept() == 0 and result.overshoot() == 0
+  claim every key: Text { result.estimate(key) == 0 and result.rate(key) == 1 }
+
   unspent = Ledger.new(settings.target)
   Sampler {
     settings,
@@ -73,6 +76,17 @@ pub fn Sampler.sample(edit self, key: Str, id: [u8], now: MonotonicTime) -> Rate
   claim every other: Text {
     other == key or @traffic.seen(other) == before.traffic.seen(other)
   }
+
+  claim @traffic.overflow_seen() == before.traffic.overflow_seen() + Int(before.is_overflow(key))
+
+  // Its key takes a place if one is free, and no other key gains or loses one.
+  claim @traffic.has_place(key) == not before.is_overflow(key)
+  claim every other: Text {
+    other == key or @traffic.has_place(other) == before.traffic.has_place(other)
+  }
+
+  // No event loosens its own key's rate, not even the one that takes a place.
+  claim @rate(key) >= rate
 
   claim @kept() == before.kept() + Int(result is not none) and @overshoot() == before.overshoot()
 
@@ -135,6 +149,25 @@ pub fn Sampler.advance(edit self, now: MonotonicTime) {
     every key: Text {
       @is_overflow(key) or @estimate(key) == (old @traffic).seen(key)
     }
+  }
+
+  claim if ended == 1 {
+    every key: Text {
+      if @is_overflow(key) { @estimate(key) == (old @traffic).overflow_seen() }
+    }
+  }
+
+  // Only a key that had a place and events in both of the last two intervals keeps its place.
+  claim if ended == 1 {
+    every key: Text {
+      is_regular = (old @traffic).seen(key) > 0 and (old @traffic).last_seen(key) > 0
+      @traffic.has_place(key) == is_regular
+    }
+  }
+
+  // An empty interval clears every count, and frees every place.
+  claim if ended > 1 {
+    every key: Text { @estimate(key) == 0 and not @traffic.has_place(key) }
   }
 
   // However common the others were, a key that needs no more than an even split is whole.

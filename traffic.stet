@@ -40,10 +40,13 @@ pub type Traffic {
   overflow: Tally = Tally {},
 }
   claim @current.size <= @max_keys and @previous.size <= @max_keys
+  claim every _, count in @previous { count > 0 }
 
 pub fn Traffic.new(max_keys: Count) -> Traffic { Traffic { max_keys } }
 
 pub fn Traffic.is_overflow(self, key: Str) -> Bool {
+  claim result == (@places_taken() == @max_keys and not @has_place(key))
+
   @current.size >= @max_keys and not @current.has(key)
 }
 
@@ -64,11 +67,31 @@ pub fn Traffic.keys(self) -> List<Text> {
 // The events that have been counted in this interval under the key's own name.
 pub spec fn Traffic.seen(self, key: Str) -> Int { @current.get(key)?.seen else 0 }
 
+// The same, for the last interval.
+pub spec fn Traffic.last_seen(self, key: Str) -> Int { @previous.get(key) else 0 }
+
+pub spec fn Traffic.overflow_seen(self) -> Int { @overflow.seen }
+
+// This interval's count for the key, or for the whole overflow if the key is in it.
+pub spec fn Traffic.count(self, key: Str) -> Int {
+  if @is_overflow(key) { @overflow_seen() } else { @seen(key) }
+}
+
+pub spec fn Traffic.has_place(self, key: Str) -> Bool { @current.has(key) }
+
 pub spec fn Traffic.places_taken(self) -> Int { @current.size }
 
 pub fn Traffic.add(edit self, key: Str) {
   claim if not (old self).is_overflow(key) { @seen(key) == (old self).seen(key) + 1 }
   claim every other: Text { other == key or @seen(other) == (old self).seen(other) }
+  claim @overflow_seen() == (old self).overflow_seen() + Int((old self).is_overflow(key))
+
+  // The key takes a place if one is free, and brings its estimate with it.
+  claim @has_place(key) == not (old self).is_overflow(key)
+  claim @estimate(key) == max((old self).estimate(key), @count(key))
+  claim every other: Text {
+    other == key or @has_place(other) == (old self).has_place(other)
+  }
 
   if edit @current.get(key) is some(tally) {
     tally.add()
@@ -90,6 +113,8 @@ pub fn Traffic.project(
 ) -> List<Count> {
   claim every key: Text { @estimate(key) >= (old self).estimate(key) }
   claim every key: Text { @seen(key) == (old self).seen(key) }
+  claim every key: Text { @has_place(key) == (old self).has_place(key) }
+  claim @overflow_seen() == (old self).overflow_seen()
 
   even_split = target / (@current.size + 1)
   for _, edit tally in @current { tally.project(window, interval, even_split) }
@@ -102,6 +127,11 @@ pub fn Traffic.end_interval(edit self) -> List<Count> {
   claim result.size <= (old self).places_taken() + 1
   claim every key: Text { @seen(key) == 0 }
   claim every key: Text { @is_overflow(key) or @estimate(key) == (old self).seen(key) }
+  claim every key: Text { @last_seen(key) == (old self).seen(key) }
+  claim @overflow_estimate() == (old self).overflow_seen() and @overflow_seen() == 0
+  claim every key: Text {
+    @has_place(key) == ((old self).seen(key) > 0 and (old self).last_seen(key) > 0)
+  }
 
   @current.retain((_, tally) => tally.seen > 0)
   var counts = Map<Text, Count>()
