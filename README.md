@@ -50,7 +50,9 @@ A sampler is a plain value that uses no ports. To replay recorded events, pass a
 These hold for every call that returns.
 - A kept event's weight is exactly the rate in force when it was judged, and at a rate of 1 every event is kept.
 - An identifier that's kept at one rate is kept at every denser one, under any key and by any sampler with the same salt.
-- A key with a lower estimate never has a sparser rate, at a recalculation or between two. When one interval follows another, each key's estimate is the count that it had. The overflow counts as one key, so a rare key in it is thinned with the rest.
+- A key with a lower estimate never has a sparser rate, at a recalculation or between two. When one interval follows another, a key's estimate is what was counted under its own name, or the overflow's whole count if it's now in the overflow. So **the order by true counts stops at the overflow:**
+  - A key in the overflow shares its rate, however rare or common the key is, and even if it had a place before.
+  - A key that leaves the overflow starts from an estimate of 0, however much it sent. It's thinned as its events arrive, and until it has held a place for an interval, it can be thinned less than a rarer key.
 - At the start of an interval, a key that needs no more than an even split of the budget has a rate of 1. The split is among the keys that had places, and the overflow.
 - A surge's recalculation never loosens a rate.
 - Every kept event is counted against the target, overshoot is carried over up to its limit, and any overshoot lowers the budget.

@@ -157,6 +157,17 @@ pub fn Sampler.advance(edit self, now: MonotonicTime) {
     }
   }
 
+  // Keys outside the overflow are in the order of what they sent under their own names.
+  claim if ended >= 1 {
+    every rarer: Text {
+      every commoner: Text {
+        if (old @traffic).seen(rarer) <= (old @traffic).seen(commoner) {
+          @is_overflow(rarer) or @is_overflow(commoner) or @rate(rarer) <= @rate(commoner)
+        }
+      }
+    }
+  }
+
   // Only a key that had a place and events in both of the last two intervals keeps its place.
   claim if ended == 1 {
     every key: Text {

@@ -30,6 +30,39 @@ test "a regular key gives up its place after a silent interval" {
   expect not run.sampler.is_overflow("new")
 }
 
+// Two keys take both places, and then a far commoner one and a rare one go into the overflow.
+fn after_hot_overflow() -> Feed {
+  var run = Feed.new(Settings { target: 100, interval, max_keys: 2 })
+  for key in ["a", "b"] { _ = run.sampler.sample(key, key, at(0s)) }
+  _ = run.run_interval([("b", 499), ("hot", 50_000), ("error", 3)])
+  run
+}
+
+test "a key that leaves the overflow starts as a new key does, however common it was" {
+  events = after_hot_overflow().sampler
+  expect not events.is_overflow("hot") and events.estimate("hot") == 0 and events.rate("hot") == 1
+  expect events.estimate("b") == 500 and 1 < events.rate("b") < events.overflow_rate()
+}
+
+test "a common key that leaves the overflow is held as a surge, and is in order an interval later" {
+  var run = after_hot_overflow()
+  expect run.run_interval([("b", 500), ("hot", 50_000)]).size < 200
+  expect run.sampler.estimate("hot") == 50_000 and run.sampler.rate("hot") > run.sampler.rate("b")
+}
+
+test "a rare key that leaves a busy overflow is whole at once" {
+  var run = after_hot_overflow()
+  expect weights(run.run_interval([("b", 500), ("error", 3)]), "error") == [1, 1, 1]
+}
+
+test "a key that loses its place has the overflow's rate, whatever its own count was" {
+  var events = after_hot_overflow().sampler
+  expect events.rate("a") == 1
+  for key in ["b", "hot"] { _ = events.sample(key, key, at(interval)) }
+  expect events.is_overflow("a") and events.estimate("a") == 50_003
+  expect events.rate("a") > events.rate("b")
+}
+
 test "with no places, every key is in the overflow" {
   var events = Sampler.new(Settings { target: 10, interval, max_keys: 0 }, at(0s))
   for n in 0..1000 { _ = events.sample("key {n}", "{n}", at(5s)) }
