@@ -53,7 +53,7 @@ These hold for every call that returns.
 - A key with a lower estimate never has a sparser rate, at a recalculation or between two. When one interval follows another, a key's estimate is what was counted under its own name, or the overflow's whole count if it's now in the overflow. So **the order by true counts stops at the overflow:**
   - A key in the overflow shares its rate, however rare or common the key is, and even if it had a place before.
   - A key that leaves the overflow starts from an estimate of 0, however much it sent. It's thinned as its events arrive, and until it has held a place for an interval, it can be thinned less than a rarer key.
-- At the start of an interval, a key that needs no more than an even split of the budget has a rate of 1. The split is among the keys that had places, and the overflow.
+- At all times, in a surge too, a key has a rate of 1 if its counts in this interval and the last are each within an even split of the budget. The split is among this interval's places or the last one's, whichever are more, and the overflow, whose keys go by its whole count. The budget is that of the latest recalculation, and a surge lowers it, so a key that was whole when the interval began can still be thinned.
 - A surge's recalculation never loosens a rate.
 - Every kept event is counted against the target, overshoot is carried over up to its limit, and any overshoot lowers the budget.
 - Counts are held for at most `max_keys` keys in this interval, and as many from the last.

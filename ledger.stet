@@ -37,16 +37,37 @@ pub fn Ledger.end_intervals(edit self, intervals: Count) {
   @kept = 0
 }
 
+// The budget of a recalculation that's made when the interval has kept this many events.
+pub spec fn Ledger.budget_after(self, kept: Count) -> Int {
+  claim 1 <= result <= @target * one_event
+
+  @target * max(@target * one_event / (@target + @overshoot + kept), 1)
+}
+
+pub proof fn keeping_more_lowers_the_budget(ledger: Ledger, fewer: Count, more: Count) {
+  require fewer <= more
+
+  claim 1 <= ledger.budget_after(more) <= ledger.budget_after(fewer)
+}
+
 // The volume to plan for at the start of an interval.
 pub fn Ledger.budget(self) -> Budget {
   claim if @overshoot == 0 { result == @target * one_event } else { result < @target * one_event }
   claim result * 11 > @target * one_event
+  claim result == @budget_after(0)
 
   budget_owing(@target, @overshoot)
 }
 
 // The pace to hold for the rest of an interval whose budget is spent, as a volume per interval.
-pub fn Ledger.surge_budget(self) -> Budget { budget_owing(@target, i128(@overshoot) + @kept) }
+pub fn Ledger.surge_budget(self) -> Budget {
+  claim result == @budget_after(@kept)
+
+  // A surge is never a way out of paying back overshoot.
+  claim result <= @budget()
+
+  budget_owing(@target, i128(@overshoot) + @kept)
+}
 
 // Whether enough has been kept to call for an early recalculation, given how much had been kept at
 // the last one. The margin stops chance from passing for a surge, and spaces recalculations out.

@@ -44,6 +44,32 @@ pub type Sampler {
   kept_at_recalculation: Count = 0,
 }
   claim @ledger.target == @settings.target and @traffic.max_keys == @settings.max_keys
+  claim @kept_at_recalculation <= @ledger.kept
+  // Together, these keep a rare key whole at all times.
+  claim @share >= @even_split()
+  claim @traffic.spares_rare_keys(@settings.target)
+
+// An even split of the latest recalculation's budget, as a Volume.
+spec fn Sampler.even_split(self) -> Int {
+  @ledger.budget_after(@kept_at_recalculation) / @traffic.sharers()
+}
+
+// This holds of every sampler, so no surge of other keys can break it.
+internal proof fn rare_key_is_kept_whole(events: Sampler, key: Str) {
+  require max(events.traffic.need(key), 1) * shares.one_event <= events.even_split()
+
+  claim events.rate(key) == 1
+
+  target = events.settings.target
+  need = events.traffic.need(key)
+  keys = events.traffic.places_taken() + 1
+  budget = events.ledger.budget_after(events.kept_at_recalculation)
+  prove budget <= target * shares.one_event
+  shares.split_shrinks(budget, target * shares.one_event, events.traffic.sharers(), keys)
+  prove need * shares.one_event * keys <= target * shares.one_event
+  prove need <= target / keys
+  prove events.estimate(key) == need
+}
 
 // The first interval starts at `now`, and every key starts out whole.
 pub fn Sampler.new(settings: Settings, now: MonotonicTime) -> Sampler {
@@ -78,6 +104,7 @@ pub fn Sampler.sample(edit self, key: Str, id: [u8], now: MonotonicTime) -> Rate
   }
 
   claim @traffic.overflow_seen() == before.traffic.overflow_seen() + Int(before.is_overflow(key))
+  claim @traffic.need(key) == max(before.traffic.need(key), before.traffic.count(key) + 1)
 
   // Its key takes a place if one is free, and no other key gains or loses one.
   claim @traffic.has_place(key) == not before.is_overflow(key)
@@ -92,7 +119,10 @@ pub fn Sampler.sample(edit self, key: Str, id: [u8], now: MonotonicTime) -> Rate
 
   @advance(now)
   weight = draws.judge(id, @rate(key), @settings.salt)
+  spec budget = @ledger.budget_after(@kept_at_recalculation)
+  spec keys = @traffic.sharers()
   @traffic.add(key)
+  proof shares.split_shrinks(budget, budget, @traffic.sharers(), keys)
   if weight is not none {
     @ledger.add_kept()
     if @ledger.is_surging(@kept_at_recalculation) { @tighten() }
@@ -181,6 +211,11 @@ pub fn Sampler.advance(edit self, now: MonotonicTime) {
     every key: Text { @estimate(key) == 0 and not @traffic.has_place(key) }
   }
 
+  // Nothing is left of the last interval's surges: neither their paces, nor their lower budgets.
+  claim if ended >= 1 {
+    @kept_at_recalculation == 0 and every key: Text { @estimate(key) == @traffic.need(key) }
+  }
+
   // However common the others were, a key that needs no more than an even split is whole.
   claim if ended >= 1 {
     every key: Text {
@@ -200,7 +235,17 @@ pub fn Sampler.advance(edit self, now: MonotonicTime) {
 
   // If more than one has ended then the last was empty, and the counts are out of date.
   if intervals_ended > 1 { @traffic = Traffic.new(@settings.max_keys) }
-  @share = shares.fit_share(@traffic.end_interval(), @ledger.budget())
+  counts = @traffic.end_interval()
+  @share = shares.fit_share(counts, @ledger.budget())
+
+  spec budget = @ledger.budget()
+  proof shares.split_shrinks(budget, budget, @traffic.sharers(), max(counts.size, 1))
+  proof shares.split_shrinks(budget, budget, keys, @traffic.sharers())
+  prove every key: Text {
+    if max(@estimate(key), 1) * keys * shares.one_event <= budget { @rate(key) == 1 }
+  } by {
+    shares.even_split_is_whole(max(@estimate(key), 1), keys, budget, @share)
+  }
 }
 
 // Recalculates the rates ahead of the interval's end, from each key's pace since the last time.
@@ -211,6 +256,13 @@ fn Sampler.tighten(edit self) {
   @share = min(@share, shares.fit_share(estimates, @ledger.surge_budget()))
   @recalculated_at = @latest
   @kept_at_recalculation = @ledger.kept
+
+  spec budget = @ledger.budget_after(@ledger.kept)
+  spec earlier_budget = @ledger.budget_after(old @kept_at_recalculation)
+  spec keys = @traffic.sharers()
+  proof ledger.keeping_more_lowers_the_budget(@ledger, old @kept_at_recalculation, @ledger.kept)
+  proof shares.split_shrinks(budget, earlier_budget, keys, keys)
+  proof shares.split_shrinks(budget, budget, keys, max(estimates.size, 1))
 }
 
 // A claim can't make a call that edits, so claims use this in place of `advance`.

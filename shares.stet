@@ -63,3 +63,15 @@ pub proof fn rarer_is_never_thinned_more(rarer: Count, commoner: Count, share: V
 
   claim rate_for(rarer, share) <= rate_for(commoner, share)
 }
+
+pub proof fn split_shrinks(less: Int, budget: Int, more: Int, keys: Int) {
+  require 0 <= less <= budget and 1 <= keys <= more
+
+  claim less / more <= budget / keys
+}
+
+pub proof fn even_split_is_whole(count: Count, keys: Int, budget: Budget, share: Volume) {
+  require keys >= 1 and share >= budget / keys
+
+  claim if count * keys * one_event <= budget { rate_for(count, share) == 1 }
+}

@@ -38,6 +38,7 @@ pub type Traffic {
   current: Map<Text, Tally> = Map(),
   previous: Map<Text, Count> = Map(),
   overflow: Tally = Tally {},
+  previous_overflow: ProofOnly<Count> = proof_only(0),
 }
   claim @current.size <= @max_keys and @previous.size <= @max_keys
   claim every _, count in @previous { count > 0 }
@@ -77,9 +78,26 @@ pub spec fn Traffic.count(self, key: Str) -> Int {
   if @is_overflow(key) { @overflow_seen() } else { @seen(key) }
 }
 
+// The larger of that count and the last interval's. Unlike an estimate, it's never projected.
+pub spec fn Traffic.need(self, key: Str) -> Int {
+  max(@count(key), if @is_overflow(key) { @previous_overflow } else { @last_seen(key) })
+}
+
 pub spec fn Traffic.has_place(self, key: Str) -> Bool { @current.has(key) }
 
 pub spec fn Traffic.places_taken(self) -> Int { @current.size }
+
+// How many ways a budget is split: the places of this interval or the last, and the overflow.
+pub spec fn Traffic.sharers(self) -> Int { max(@current.size, @previous.size) + 1 }
+
+// Whether only keys with more than an even split of `target` have had their forecasts changed.
+pub spec fn Traffic.spares_rare_keys(self, target: Int) -> Bool {
+  even_split = target / (@current.size + 1)
+  (@overflow.seen > even_split or @overflow.forecast == @previous_overflow)
+    and every key, tally in @current {
+      tally.seen > even_split or tally.forecast == @last_seen(key)
+    }
+}
 
 pub fn Traffic.add(edit self, key: Str) {
   claim if not (old self).is_overflow(key) { @seen(key) == (old self).seen(key) + 1 }
@@ -91,6 +109,11 @@ pub fn Traffic.add(edit self, key: Str) {
   claim @estimate(key) == max((old self).estimate(key), @count(key))
   claim every other: Text {
     other == key or @has_place(other) == (old self).has_place(other)
+  }
+
+  claim @sharers() >= (old self).sharers()
+  claim every target: Count {
+    if (old self).spares_rare_keys(target) { @spares_rare_keys(target) }
   }
 
   if edit @current.get(key) is some(tally) {
@@ -115,6 +138,8 @@ pub fn Traffic.project(
   claim every key: Text { @seen(key) == (old self).seen(key) }
   claim every key: Text { @has_place(key) == (old self).has_place(key) }
   claim @overflow_seen() == (old self).overflow_seen()
+  claim if (old self).spares_rare_keys(target) { @spares_rare_keys(target) }
+  claim result.size <= @sharers() and @sharers() == (old self).sharers()
 
   even_split = target / (@current.size + 1)
   for _, edit tally in @current { tally.project(window, interval, even_split) }
@@ -124,10 +149,12 @@ pub fn Traffic.project(
 
 // Makes this interval's counts the forecast for the next, and returns them.
 pub fn Traffic.end_interval(edit self) -> List<Count> {
-  claim result.size <= (old self).places_taken() + 1
+  claim result.size <= @sharers() <= (old self).places_taken() + 1
+  claim every target: Int { @spares_rare_keys(target) }
   claim every key: Text { @seen(key) == 0 }
   claim every key: Text { @is_overflow(key) or @estimate(key) == (old self).seen(key) }
   claim every key: Text { @last_seen(key) == (old self).seen(key) }
+  claim every key: Text { @need(key) == @estimate(key) }
   claim @overflow_estimate() == (old self).overflow_seen() and @overflow_seen() == 0
   claim every key: Text {
     @has_place(key) == ((old self).seen(key) > 0 and (old self).last_seen(key) > 0)
@@ -136,14 +163,26 @@ pub fn Traffic.end_interval(edit self) -> List<Count> {
   @current.retain((_, tally) => tally.seen > 0)
   var counts = Map<Text, Count>()
   for key, edit tally in @current {
+    invariant every other: Text {
+      counts.has(other) == (@current.has(other) and not _rest.has(other))
+    }
+
+    invariant every other, count in counts {
+      count == (old self).seen(other) and @current.get(other) == Tally { forecast: count }
+    }
+
     counts[key] = tally.seen
     tally = Tally { forecast: tally.seen }
   }
+
+  prove every key: Text { (counts.get(key) else 0) == (old self).seen(key) }
+  prove every key, tally in @current { tally.seen == 0 and counts.get(key) == tally.forecast }
 
   // A key that came in two intervals running keeps its place, so a flood of one-off keys can't push
   // it into the overflow.
   @current.retain((key, _) => @previous.has(key))
   @previous = counts
+  @previous_overflow = proof_only(@overflow.seen)
   @overflow = Tally { forecast: @overflow.seen }
   @with_overflow(@previous.values())
 }

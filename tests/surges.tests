@@ -66,6 +66,24 @@ test "a surge while overshoot is owed is caught sooner, and held tighter" {
   expect events.estimate("ok") == 1000 and events.rate("ok") == 33
 }
 
+// Returns a key's estimate and rate, just after another key's surge has caused a recalculation.
+fn bystander_after_surge(count: Int) -> (Int, Int) {
+  var events = Sampler.new(Settings { target: 80, interval }, at(0s))
+  for n in 0..91 {
+    _ = events.sample(if n < count { "slow" } else { "ok" }, "{n}", at(1s))
+  }
+
+  (events.estimate("slow"), events.rate("slow"))
+}
+
+// Among two keys and the overflow, an even split of the surge's budget is 12 events, which are kept
+// whole. An even split of the target is 26, which may be thinned, but whose pace isn't projected.
+test bystander_after_surge {
+  12 => (12, 1)
+  26 => (26, 2)
+  27 => (270, 15)
+}
+
 test "a late event doesn't make a surge look steeper" {
   var events = Sampler.new(Settings { target: 80, interval }, at(0s))
   for n in 1..=90 { _ = events.sample("ok", "{n}", at(5s)) }
