@@ -55,7 +55,7 @@ These hold for every call that returns.
   - A key that leaves the overflow starts from an estimate of 0, however much it sent. It's thinned as its events arrive, and until it has held a place for an interval, it can be thinned less than a rarer key.
 - At all times, in a surge too, a key has a rate of 1 if its counts in this interval and the last are each within an even split of the budget. The split is among this interval's places or the last one's, whichever are more, and the overflow, whose keys go by its whole count. The budget is that of the latest recalculation, and a surge lowers it, so a key that was whole when the interval began can still be thinned.
 - A key's rate is the densest that brings its estimate within the share. For the counts and the budget that it's given, the search for a share finds one whose planned volume is nearest the budget, of those from an even split up to twice the budget.
-- A surge's recalculation never loosens a rate.
+- A surge's recalculation comes at the very event that passes the margin above, and at no other. It never loosens a rate, and it raises an estimate to its projected pace, the overflow's too, unless the key has had no more than an even split of the target.
 - Every kept event is counted against the target, overshoot is carried over up to its limit, and any overshoot lowers the budget.
 - Counts are held for at most `max_keys` keys in this interval, and as many from the last.
 

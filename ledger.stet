@@ -73,6 +73,8 @@ pub fn Ledger.surge_budget(self) -> Budget {
 // the last one. The margin stops chance from passing for a surge, and spaces recalculations out.
 pub fn Ledger.is_surging(self, kept_at_recalculation: Count) -> Bool {
   claim if @overshoot == 0 and @kept <= @target { not result }
+  spec allowed = max(@budget_after(0), kept_at_recalculation * one_event)
+  claim result == (8 * (@kept * one_event - allowed) > @target * one_event)
 
   margin = @target * one_event / 8
   (@kept - kept_at_recalculation) * one_event > margin and @kept * one_event > @budget() + margin

@@ -117,6 +117,14 @@ pub fn Sampler.sample(edit self, key: Str, id: [u8], now: MonotonicTime) -> Rate
 
   claim @kept() == before.kept() + Int(result is not none) and @overshoot() == before.overshoot()
 
+  // Rates are recalculated early at the very event that makes a surge, and at no other.
+  spec earlier = before.kept_at_recalculation
+  claim if result is not none and @ledger.is_surging(earlier) {
+    @kept_at_recalculation == @kept() and @traffic.recent(key) == 0
+  } else {
+    @kept_at_recalculation == earlier and @share == before.share
+  }
+
   @advance(now)
   weight = draws.judge(id, @rate(key), @settings.salt)
   spec budget = @ledger.budget_after(@kept_at_recalculation)
@@ -211,6 +219,9 @@ pub fn Sampler.advance(edit self, now: MonotonicTime) {
     every key: Text { @estimate(key) == 0 and not @traffic.has_place(key) }
   }
 
+  // A first surge's pace is measured from the start of its interval.
+  claim if ended >= 1 { @recalculated_at == @interval_start }
+
   // Nothing is left of the last interval's surges: neither their paces, nor their lower budgets.
   claim if ended >= 1 {
     @kept_at_recalculation == 0 and every key: Text { @estimate(key) == @traffic.need(key) }
@@ -251,6 +262,12 @@ pub fn Sampler.advance(edit self, now: MonotonicTime) {
 // Recalculates the rates ahead of the interval's end, from each key's pace since the last time.
 fn Sampler.tighten(edit self) {
   claim every key: Text { @rate(key) >= (old self).rate(key) }
+  spec window = old @latest - old @recalculated_at
+  claim every key: Text {
+    @estimate(key) == (old @traffic).projection(key, window, @settings.interval, @settings.target)
+  }
+
+  claim @recalculated_at == old @latest and @kept_at_recalculation == @kept()
 
   estimates = @traffic.project(@latest - @recalculated_at, @settings.interval, @settings.target)
   @share = min(@share, shares.fit_share(estimates, @ledger.surge_budget()))

@@ -19,8 +19,17 @@ fn Tally.add(edit self) {
 // A key that outruns its forecast is thinned as it goes, without waiting for a recalculation.
 fn Tally.estimate(self) -> Count { max(@forecast, @seen) }
 
+// What a whole interval would bring at the pace of `events` in `window`, up to 32 times as many.
+spec fn pace(events: Int, window: Duration, interval: Duration) -> Int {
+  if window.micros() * 32 <= max(interval.micros(), 0) { return events * 32 }
+  events * interval.micros() / window.micros()
+}
+
 // Raises the forecast to what a whole interval would bring at the pace of the last `window`.
 fn Tally.project(edit self, window: Duration, interval: Duration, rare_limit: Count) {
+  spec projected = if old @seen > rare_limit { pace(old @recent, window, interval) } else { 0 }
+  claim @forecast == max(old @forecast, projected) and @seen == old @seen and @recent == 0
+
   at_pace = if window > 0s and interval / window < max_extrapolation {
     Int(i128(@recent) * interval.micros() / window.micros())
   } else {
@@ -78,7 +87,24 @@ pub spec fn Traffic.count(self, key: Str) -> Int {
   if @is_overflow(key) { @overflow_seen() } else { @seen(key) }
 }
 
-// The larger of that count and the last interval's. Unlike an estimate, it's never projected.
+// The part of that count that has come since the last recalculation.
+pub spec fn Traffic.recent(self, key: Str) -> Int {
+  if @is_overflow(key) { @overflow.recent } else { @current.get(key)?.recent else 0 }
+}
+
+// What the key's estimate should be after an early recalculation.
+pub spec fn Traffic.projection(
+  self,
+  key: Str,
+  window: Duration,
+  interval: Duration,
+  target: Count,
+) -> Int {
+  if @count(key) <= target / (@places_taken() + 1) { return @estimate(key) }
+  max(@estimate(key), pace(@recent(key), window, interval))
+}
+
+// The larger of the key's count and the last interval's. Unlike an estimate, it's never projected.
 pub spec fn Traffic.need(self, key: Str) -> Int {
   max(@count(key), if @is_overflow(key) { @previous_overflow } else { @last_seen(key) })
 }
@@ -103,6 +129,7 @@ pub fn Traffic.add(edit self, key: Str) {
   claim if not (old self).is_overflow(key) { @seen(key) == (old self).seen(key) + 1 }
   claim every other: Text { other == key or @seen(other) == (old self).seen(other) }
   claim @overflow_seen() == (old self).overflow_seen() + Int((old self).is_overflow(key))
+  claim @recent(key) == (old self).recent(key) + 1
 
   // The key takes a place if one is free, and brings its estimate with it.
   claim @has_place(key) == not (old self).is_overflow(key)
@@ -135,6 +162,11 @@ pub fn Traffic.project(
   target: Count,
 ) -> List<Count> {
   claim every key: Text { @estimate(key) >= (old self).estimate(key) }
+  claim every key: Text {
+    @estimate(key) == (old self).projection(key, window, interval, target)
+  }
+
+  claim every key: Text { @recent(key) == 0 }
   claim every key: Text { @seen(key) == (old self).seen(key) }
   claim every key: Text { @has_place(key) == (old self).has_place(key) }
   claim @overflow_seen() == (old self).overflow_seen()
@@ -151,7 +183,7 @@ pub fn Traffic.project(
 pub fn Traffic.end_interval(edit self) -> List<Count> {
   claim result.size <= @sharers() <= (old self).places_taken() + 1
   claim every target: Int { @spares_rare_keys(target) }
-  claim every key: Text { @seen(key) == 0 }
+  claim every key: Text { @seen(key) == 0 and @recent(key) == 0 }
   claim every key: Text { @is_overflow(key) or @estimate(key) == (old self).seen(key) }
   claim every key: Text { @last_seen(key) == (old self).seen(key) }
   claim every key: Text { @need(key) == @estimate(key) }
