@@ -47,7 +47,7 @@ A sampler is a plain value that uses no ports. To replay recorded events, pass a
 - **Falls.** A fall in traffic is noticed only when its interval ends, so the interval in which traffic drops sharply keeps well under the target.
 
 ## What's proved
-These hold for every call that returns.
+These hold for every call that returns. A budget is rounded down, by less than a billionth of the target.
 - A kept event's weight is exactly the rate in force when it was judged, and at a rate of 1 every event is kept.
 - An identifier that's kept at one rate is kept at every denser one, under any key and by any sampler with the same salt.
 - A key with a lower estimate never has a sparser rate, at a recalculation or between two. When one interval follows another, a key's estimate is what was counted under its own name, or the overflow's whole count if it's now in the overflow. So **the order by true counts stops at the overflow:**
@@ -57,8 +57,15 @@ These hold for every call that returns.
 - A key's rate is the densest that brings its estimate within the share. For the counts and the budget that it's given, the search for a share finds one whose planned volume is nearest the budget, of those from an even split up to twice the budget.
 - A surge's recalculation comes at the very event that passes the margin above, and at no other. It never loosens a rate, and it raises an estimate to its projected pace, the overflow's too, unless the key has had no more than an even split of the target.
 - Every kept event is counted against the target, overshoot is carried over up to its limit, and any overshoot lowers the budget.
-- Counts are held for at most `max_keys` keys in this interval, and as many from the last.
+- Counts are held for at most `max_keys` keys in this interval, and as many from the last. A key is in the overflow, and shares its rate, just when other keys hold every place.
+- A key takes a free place with its first event, and holds it for the interval. It keeps it for the next if, and only if, it had a place and events in both of the last two. No event loosens its own key's rate within an interval, and an empty interval clears every count and place.
 
-**Only tested:** that volume ends up near the target, that a surge is caught and spares the rare keys, which keys hold places, and that the hash keeps one identifier in so many, so that weights add up to about the true count.
+**Only tested:**
+- That volume ends up near the target, in a surge too.
+- That each recalculation fits the share to all the right estimates and the right budget, and measures each pace over the right events and time.
+- That intervals stay on their grid, and which keys and rates `rates()` lists.
+- That the hash keeps one identifier in so many, so that weights add up to about the true count.
+
+Besides fixed cases, the tests compare the sampler's weights, estimates and rates with a plain model's, on generated streams that have surges, late events and more keys than places.
 
 **Checked at run time:** that settings are in range, and that counts and sums don't overflow.

@@ -140,7 +140,11 @@ pub fn Sampler.sample(edit self, key: Str, id: [u8], now: MonotonicTime) -> Rate
 }
 
 // The rate in force: the key's next event is judged at it, unless the interval ends first.
-pub fn Sampler.rate(self, key: Str) -> Rate { @rate_at(@estimate(key)) }
+pub fn Sampler.rate(self, key: Str) -> Rate {
+  claim result == shares.rate_for(max(@estimate(key), 1), @share)
+
+  @rate_at(@estimate(key))
+}
 
 // How many events the key is thought to send in an interval, which is what its rate follows from.
 // For a key in the overflow, it's the whole overflow's.
@@ -148,6 +152,7 @@ pub fn Sampler.estimate(self, key: Str) -> Count { @traffic.estimate(key) }
 
 // Whether the key would be judged at the overflow rate, because other keys have taken every place.
 pub fn Sampler.is_overflow(self, key: Str) -> Bool {
+  claim result == (@traffic.places_taken() == @settings.max_keys and not @traffic.has_place(key))
   claim if result { @rate(key) == @overflow_rate() }
 
   @traffic.is_overflow(key)
