@@ -44,12 +44,6 @@ pub spec fn Ledger.budget_after(self, kept: Count) -> Int {
   @target * max(@target * one_event / (@target + @overshoot + kept), 1)
 }
 
-pub proof fn keeping_more_lowers_the_budget(ledger: Ledger, fewer: Count, more: Count) {
-  require fewer <= more
-
-  claim 1 <= ledger.budget_after(more) <= ledger.budget_after(fewer)
-}
-
 // The volume to plan for at the start of an interval.
 pub fn Ledger.budget(self) -> Budget {
   claim if @overshoot == 0 { result == @target * one_event } else { result < @target * one_event }

@@ -259,8 +259,6 @@ pub fn Sampler.advance(edit self, now: MonotonicTime) {
   proof shares.split_shrinks(budget, budget, keys, @traffic.sharers())
   prove every key: Text {
     if max(@estimate(key), 1) * keys * shares.one_event <= budget { @rate(key) == 1 }
-  } by {
-    shares.even_split_is_whole(max(@estimate(key), 1), keys, budget, @share)
   }
 }
 
@@ -282,7 +280,6 @@ fn Sampler.tighten(edit self) {
   spec budget = @ledger.budget_after(@ledger.kept)
   spec earlier_budget = @ledger.budget_after(old @kept_at_recalculation)
   spec keys = @traffic.sharers()
-  proof ledger.keeping_more_lowers_the_budget(@ledger, old @kept_at_recalculation, @ledger.kept)
   proof shares.split_shrinks(budget, earlier_budget, keys, keys)
   proof shares.split_shrinks(budget, budget, keys, max(estimates.size, 1))
 }

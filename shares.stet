@@ -80,7 +80,8 @@ fn largest_share_within(counts: [Count], budget: Budget) -> Volume {
   var fits: Volume = even_split, too_large: Volume = 2 * budget
   while too_large - fits > 1 {
     decreases too_large - fits
-    invariant even_split <= fits < too_large <= 2 * budget
+
+    // Once an end has moved, it's known to be on its own side of the budget.
     invariant fits == even_split or planned_volume(counts, fits) <= budget
     invariant too_large == 2 * budget or planned_volume(counts, too_large) > budget
 
@@ -109,12 +110,6 @@ pub proof fn split_shrinks(less: Int, budget: Int, more: Int, keys: Int) {
   claim less / more <= budget / keys
 }
 
-pub proof fn even_split_is_whole(count: Count, keys: Int, budget: Budget, share: Volume) {
-  require keys >= 1 and share >= budget / keys
-
-  claim if count * keys * one_event <= budget { rate_for(count, share) == 1 }
-}
-
 proof fn larger_share_keeps_more(counts: [Count], smaller: Volume, larger: Volume) {
   claim if smaller <= larger {
     planned_volume(counts, smaller) <= planned_volume(counts, larger)
@@ -123,13 +118,5 @@ proof fn larger_share_keeps_more(counts: [Count], smaller: Volume, larger: Volum
   if smaller > larger { return }
   prove every count in counts {
     count * one_event / rate_for(count, smaller) <= count * one_event / rate_for(count, larger)
-  } by {
-    prove rate_for(count, larger) <= rate_for(count, smaller)
-    split_shrinks(
-      count * one_event,
-      count * one_event,
-      rate_for(count, smaller),
-      rate_for(count, larger),
-    )
   }
 }

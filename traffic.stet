@@ -47,6 +47,8 @@ pub type Traffic {
   current: Map<Text, Tally> = Map(),
   previous: Map<Text, Count> = Map(),
   overflow: Tally = Tally {},
+
+  // The overflow's count in the last interval, since a surge overwrites its forecast.
   previous_overflow: ProofOnly<Count> = proof_only(0),
 }
   claim @current.size <= @max_keys and @previous.size <= @max_keys
