@@ -84,6 +84,20 @@ test bystander_after_surge {
   27 => (270, 15)
 }
 
+test "a short burst isn't thinned more than a key that has sent more" {
+  var events = Sampler.new(Settings { target: 80, interval }, at(0s)), sent = 0
+  for n in 0..91 { _ = events.sample("error", "{n}", at(0s)) }
+
+  // The burst's last event set off a recalculation, and so does every 11th that's kept after it.
+  while events.kept() < 91 + 4 * 11 and sent < 1000 {
+    sent += 1
+    _ = events.sample("ok", "{sent}", at(10ms * sent))
+  }
+
+  expect 91 < sent < 1000
+  expect events.rate("error") <= events.rate("ok")
+}
+
 test "a late event doesn't make a surge look steeper" {
   var events = Sampler.new(Settings { target: 80, interval }, at(0s))
   for n in 1..=90 { _ = events.sample("ok", "{n}", at(5s)) }
