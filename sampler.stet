@@ -54,6 +54,16 @@ spec fn Sampler.even_split(self) -> Int {
   @ledger.budget_after(@kept_at_recalculation) / @traffic.sharers()
 }
 
+// What every recalculation has to leave true. It goes by the events that were counted, since the
+// sampler could put its own estimates in any order.
+spec fn Sampler.has_rates_in_order(self) -> Bool {
+  every rarer: Text {
+    every commoner: Text {
+      if @traffic.is_no_commoner(rarer, commoner) { @rate(rarer) <= @rate(commoner) }
+    }
+  }
+}
+
 // This holds of every sampler, so no surge of other keys can break it.
 internal proof fn rare_key_is_kept_whole(events: Sampler, key: Str) {
   require max(events.traffic.need(key), 1) * shares.one_event <= events.even_split()
@@ -124,6 +134,8 @@ pub fn Sampler.sample(edit self, key: Str, id: [u8], now: MonotonicTime) -> Rate
   } else {
     @kept_at_recalculation == earlier and @share == before.share
   }
+
+  claim if @kept_at_recalculation != earlier { @has_rates_in_order() }
 
   @advance(now)
   weight = draws.judge(id, @rate(key), @settings.salt)
@@ -200,6 +212,8 @@ pub fn Sampler.advance(edit self, now: MonotonicTime) {
     }
   }
 
+  claim if ended >= 1 { @has_rates_in_order() }
+
   // Keys outside the overflow are in the order of what they sent under their own names.
   claim if ended >= 1 {
     every rarer: Text {
@@ -264,6 +278,7 @@ pub fn Sampler.advance(edit self, now: MonotonicTime) {
 
 // Recalculates the rates ahead of the interval's end, from each key's pace since the last time.
 fn Sampler.tighten(edit self) {
+  claim @has_rates_in_order()
   claim every key: Text { @rate(key) >= (old self).rate(key) }
   spec window = old @latest - old @recalculated_at
   claim every key: Text {

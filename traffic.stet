@@ -89,7 +89,17 @@ pub spec fn Traffic.count(self, key: Str) -> Int {
   if @is_overflow(key) { @overflow_seen() } else { @seen(key) }
 }
 
-// The part of that count that has come since the last recalculation.
+// The same, for the last interval.
+pub spec fn Traffic.last_count(self, key: Str) -> Int {
+  if @is_overflow(key) { @previous_overflow } else { @last_seen(key) }
+}
+
+// Whether `key` has had no more events than `other`, both in this interval and in the last.
+pub spec fn Traffic.is_no_commoner(self, key: Str, other: Str) -> Bool {
+  @count(key) <= @count(other) and @last_count(key) <= @last_count(other)
+}
+
+// The part of this interval's count that has come since the last recalculation.
 pub spec fn Traffic.recent(self, key: Str) -> Int {
   if @is_overflow(key) { @overflow.recent } else { @current.get(key)?.recent else 0 }
 }
@@ -107,9 +117,7 @@ pub spec fn Traffic.projection(
 }
 
 // The larger of the key's count and the last interval's. Unlike an estimate, it's never projected.
-pub spec fn Traffic.need(self, key: Str) -> Int {
-  max(@count(key), if @is_overflow(key) { @previous_overflow } else { @last_seen(key) })
-}
+pub spec fn Traffic.need(self, key: Str) -> Int { max(@count(key), @last_count(key)) }
 
 pub spec fn Traffic.has_place(self, key: Str) -> Bool { @current.has(key) }
 

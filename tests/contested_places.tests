@@ -30,6 +30,7 @@ fn Pair.run(edit self, step: Step) {
       @now = interval * (@now / interval + 1)
       @events.advance(at(@now))
       @model.advance(@now)
+      @expect_rates_in_order()
     }
   }
 
@@ -44,6 +45,7 @@ fn Pair.send(edit self, kind: Kind, id: Str, time: Duration) {
   expect weight == rate or (weight is none and rate > 1)
   @model.add(kind.name, weight is not none)
   @sent += 1
+  if @model.recalculation.since.is_empty() { @expect_rates_in_order() }
 }
 
 fn Pair.expect_agreement(self) {
@@ -71,6 +73,18 @@ fn Pair.expect_rare_keys_spared(self) {
   for kind in Kind.all {
     need = max(@model.need(@model.counter(kind.name)), 1)
     if need <= even_split { expect @events.rate(kind.name) == 1 }
+  }
+}
+
+// So does this, which is for just after a recalculation.
+fn Pair.expect_rates_in_order(self) {
+  for kind in Kind.all {
+    for other in Kind.all {
+      (a, b) = (@model.counter(kind.name), @model.counter(other.name))
+      is_no_commoner = @model.current.count(a) <= @model.current.count(b)
+        and @model.last.count(a) <= @model.last.count(b)
+      if is_no_commoner { expect @events.rate(kind.name) <= @events.rate(other.name) }
+    }
   }
 }
 
