@@ -9,7 +9,7 @@
 ## Rules that must always hold
 1. A kept event's weight is exactly the rate that was in force when it was judged.
 2. An identifier that's kept at a sparse rate is kept at every denser one.
-3. A rarer key is never thinned more than a commoner one, going by their estimates. At the start of an interval, those are the last one's counts. The order stops at the overflow: events that were sent there count for the overflow as a whole, and never for their own key, even after it leaves.
+3. At each recalculation, early or not, a key is thinned no more than one that has had as many events or more, both in this interval and in the last. The order stops at the overflow: events that were sent there count for the overflow as a whole, and never for their own key, even after it leaves.
 4. A key that needs no more than an even split of the budget is kept whole, at all times. Its need is its count in the last interval or so far in this one, whichever is more, and in the overflow it's the whole overflow's. The budget is that of the latest recalculation, so a surge lowers it.
 5. Volume stays near the target: a surge is tightened before its interval ends, and overshoot is paid back.
 6. However many keys arrive, only a set number are tracked, and the rest share one rate.

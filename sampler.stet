@@ -280,11 +280,20 @@ pub fn Sampler.advance(edit self, now: MonotonicTime) {
 fn Sampler.tighten(edit self) {
   claim @has_rates_in_order()
   claim every key: Text { @rate(key) >= (old self).rate(key) }
+
+  // Each estimate rises to its key's own pace, or to that of a key that has had no more events.
   spec window = old @latest - old @recalculated_at
+  spec interval = (old @settings).interval
+  spec target = (old @settings).target
   claim every key: Text {
-    @estimate(key) == (old @traffic).projection(key, window, @settings.interval, @settings.target)
+    own = (old @traffic).projection(key, window, interval, target)
+    count = (old @traffic).count(key)
+    @estimate(key) == own
+      or (@estimate(key) > own
+        and (old @traffic).is_pace_within(count, @estimate(key), window, interval, target))
   }
 
+  claim every key: Text { @traffic.need(key) == (old @traffic).need(key) }
   claim @recalculated_at == old @latest and @kept_at_recalculation == @kept()
 
   estimates = @traffic.project(@latest - @recalculated_at, @settings.interval, @settings.target)

@@ -1,23 +1,25 @@
 // Counts each key's events, and estimates from those counts how many it sends in an interval. There
 // are places for only so many keys, and the rest are counted together as the overflow.
 
+import ./paces { Projection }
 import ./shares { Count }
 
 // Events that arrive together have no pace to measure, so none is taken to last under 1/32 of an
 // interval. A steeper surge is caught by the recalculations that follow.
 const max_extrapolation = 32
 
-// `forecast` is how many events this interval was expected to bring, and `seen` how many it has.
-// `recent` counts those since the last recalculation.
-type Tally { forecast: Count = 0, seen: Count = 0, recent: Count = 0 }
+// `last` is how many events the last interval brought, and `seen` how many this one has. `recent`
+// counts those since the last recalculation, and `pace` is what a surge has projected, if anything.
+type Tally { last: Count = 0, seen: Count = 0, recent: Count = 0, pace: Count = 0 }
+  claim @seen > 0 or @pace == 0
 
 fn Tally.add(edit self) {
   @seen += 1
   @recent += 1
 }
 
-// A key that outruns its forecast is thinned as it goes, without waiting for a recalculation.
-fn Tally.estimate(self) -> Count { max(@forecast, @seen) }
+// A key that outruns what was expected is thinned as it goes, without waiting for a recalculation.
+fn Tally.estimate(self) -> Count { max(max(@last, @pace), @seen) }
 
 // What a whole interval would bring at the pace of `events` in `window`, up to 32 times as many.
 spec fn pace(events: Int, window: Duration, interval: Duration) -> Int {
@@ -25,10 +27,13 @@ spec fn pace(events: Int, window: Duration, interval: Duration) -> Int {
   events * interval.micros() / window.micros()
 }
 
-// Raises the forecast to what a whole interval would bring at the pace of the last `window`.
-fn Tally.project(edit self, window: Duration, interval: Duration, rare_limit: Count) {
-  spec projected = if old @seen > rare_limit { pace(old @recent, window, interval) } else { 0 }
-  claim @forecast == max(old @forecast, projected) and @seen == old @seen and @recent == 0
+// The key's own pace: what the last `window` projects, unless it already has a higher one.
+spec fn Tally.own_pace(self, window: Duration, interval: Duration, rare_limit: Int) -> Int {
+  if @seen > rare_limit { max(@pace, pace(@recent, window, interval)) } else { @pace }
+}
+
+fn Tally.project(self, window: Duration, interval: Duration, rare_limit: Count) -> Projection {
+  claim result.count == @seen and result.pace == @own_pace(window, interval, rare_limit)
 
   at_pace = if window > 0s and interval / window < max_extrapolation {
     Int(i128(@recent) * interval.micros() / window.micros())
@@ -36,8 +41,7 @@ fn Tally.project(edit self, window: Duration, interval: Duration, rare_limit: Co
     @recent * max_extrapolation
   }
 
-  if @seen > rare_limit { @forecast = max(@forecast, at_pace) }
-  @recent = 0
+  Projection { count: @seen, pace: if @seen > rare_limit { max(@pace, at_pace) } else { @pace } }
 }
 
 // The last interval's counts are apart from the places, so that a key which never comes back
@@ -47,12 +51,10 @@ pub type Traffic {
   current: Map<Text, Tally> = Map(),
   previous: Map<Text, Count> = Map(),
   overflow: Tally = Tally {},
-
-  // The overflow's count in the last interval, since a surge overwrites its forecast.
-  previous_overflow: ProofOnly<Count> = proof_only(0),
 }
   claim @current.size <= @max_keys and @previous.size <= @max_keys
   claim every _, count in @previous { count > 0 }
+  claim every key, tally in @current { tally.last == (@previous.get(key) else 0) }
 
 pub fn Traffic.new(max_keys: Count) -> Traffic { Traffic { max_keys } }
 
@@ -91,7 +93,7 @@ pub spec fn Traffic.count(self, key: Str) -> Int {
 
 // The same, for the last interval.
 pub spec fn Traffic.last_count(self, key: Str) -> Int {
-  if @is_overflow(key) { @previous_overflow } else { @last_seen(key) }
+  if @is_overflow(key) { @overflow.last } else { @last_seen(key) }
 }
 
 // Whether `key` has had no more events than `other`, both in this interval and in the last.
@@ -104,7 +106,7 @@ pub spec fn Traffic.recent(self, key: Str) -> Int {
   if @is_overflow(key) { @overflow.recent } else { @current.get(key)?.recent else 0 }
 }
 
-// What the key's estimate should be after an early recalculation.
+// What the key's estimate would be after an early recalculation, going by its own pace.
 pub spec fn Traffic.projection(
   self,
   key: Str,
@@ -114,6 +116,23 @@ pub spec fn Traffic.projection(
 ) -> Int {
   if @count(key) <= target / (@places_taken() + 1) { return @estimate(key) }
   max(@estimate(key), pace(@recent(key), window, interval))
+}
+
+// Whether some key that has had at most `count` events has `estimate` as its own pace. The overflow
+// counts as a key.
+pub spec fn Traffic.is_pace_within(
+  self,
+  count: Int,
+  estimate: Int,
+  window: Duration,
+  interval: Duration,
+  target: Count,
+) -> Bool {
+  rare_limit = target / (@places_taken() + 1)
+  (@overflow.seen <= count and @overflow.own_pace(window, interval, rare_limit) == estimate)
+    or any _, tally in @current {
+      tally.seen <= count and tally.own_pace(window, interval, rare_limit) == estimate
+    }
 }
 
 // The larger of the key's count and the last interval's. Unlike an estimate, it's never projected.
@@ -126,13 +145,11 @@ pub spec fn Traffic.places_taken(self) -> Int { @current.size }
 // How many ways a budget is split: the places of this interval or the last, and the overflow.
 pub spec fn Traffic.sharers(self) -> Int { max(@current.size, @previous.size) + 1 }
 
-// Whether only keys with more than an even split of `target` have had their forecasts changed.
+// Whether only keys with more than an even split of `target` have been given a pace.
 pub spec fn Traffic.spares_rare_keys(self, target: Int) -> Bool {
   even_split = target / (@current.size + 1)
-  (@overflow.seen > even_split or @overflow.forecast == @previous_overflow)
-    and every key, tally in @current {
-      tally.seen > even_split or tally.forecast == @last_seen(key)
-    }
+  (@overflow.seen > even_split or @overflow.pace == 0)
+    and every _, tally in @current { tally.seen > even_split or tally.pace == 0 }
 }
 
 pub fn Traffic.add(edit self, key: Str) {
@@ -140,6 +157,7 @@ pub fn Traffic.add(edit self, key: Str) {
   claim every other: Text { other == key or @seen(other) == (old self).seen(other) }
   claim @overflow_seen() == (old self).overflow_seen() + Int((old self).is_overflow(key))
   claim @recent(key) == (old self).recent(key) + 1
+  claim @need(key) == max((old self).need(key), (old self).count(key) + 1)
 
   // The key takes a place if one is free, and brings its estimate with it.
   claim @has_place(key) == not (old self).is_overflow(key)
@@ -158,13 +176,13 @@ pub fn Traffic.add(edit self, key: Str) {
   } else if @is_overflow(key) {
     @overflow.add()
   } else {
-    @current[key] = Tally { forecast: @previous.get(key) else 0, seen: 1, recent: 1 }
+    @current[key] = Tally { last: @previous.get(key) else 0, seen: 1, recent: 1 }
   }
 }
 
-// Raises the forecasts of keys that sped up in the last `window`, and returns every estimate. A key
-// that has had no more than an even split of `target` is left alone, since one event in a short
-// window would make a rare key look common.
+// Raises the estimates of keys that sped up in the last `window`, and of those that have had as
+// many events or more, and returns every estimate. A key that has had no more than an even split of
+// `target` is left alone, since one event in a short window would make a rare key look common.
 pub fn Traffic.project(
   edit self,
   window: Duration,
@@ -173,19 +191,38 @@ pub fn Traffic.project(
 ) -> List<Count> {
   claim every key: Text { @estimate(key) >= (old self).estimate(key) }
   claim every key: Text {
+    @estimate(key) >= (old self).projection(key, window, interval, target)
+  }
+
+  // An estimate goes above its own projection only to match a key that has had no more events.
+  claim every key: Text {
     @estimate(key) == (old self).projection(key, window, interval, target)
+      or (old self).is_pace_within(@count(key), @estimate(key), window, interval, target)
+  }
+
+  claim every key: Text {
+    every other: Text {
+      if @is_no_commoner(key, other) { @estimate(key) <= @estimate(other) }
+    }
   }
 
   claim every key: Text { @recent(key) == 0 }
   claim every key: Text { @seen(key) == (old self).seen(key) }
+  claim every key: Text { @need(key) == (old self).need(key) }
   claim every key: Text { @has_place(key) == (old self).has_place(key) }
   claim @overflow_seen() == (old self).overflow_seen()
   claim if (old self).spares_rare_keys(target) { @spares_rare_keys(target) }
   claim result.size <= @sharers() and @sharers() == (old self).sharers()
 
   even_split = target / (@current.size + 1)
-  for _, edit tally in @current { tally.project(window, interval, even_split) }
-  @overflow.project(window, interval, even_split)
+  var projections = @current.map((_, tally) => tally.project(window, interval, even_split))
+  projections.push(@overflow.project(window, interval, even_split))
+  highest = paces.highest_by_count(projections)
+  for _, edit tally in @current {
+    tally = Tally { ..tally, recent: 0, pace: highest[tally.seen] }
+  }
+
+  @overflow = Tally { ..@overflow, recent: 0, pace: highest[@overflow.seen] }
   @with_overflow(@current.map((_, tally) => tally.estimate()))
 }
 
@@ -210,22 +247,21 @@ pub fn Traffic.end_interval(edit self) -> List<Count> {
     }
 
     invariant every other, count in counts {
-      count == (old self).seen(other) and @current.get(other) == Tally { forecast: count }
+      count == (old self).seen(other) and @current.get(other) == Tally { last: count }
     }
 
     counts[key] = tally.seen
-    tally = Tally { forecast: tally.seen }
+    tally = Tally { last: tally.seen }
   }
 
   prove every key: Text { (counts.get(key) else 0) == (old self).seen(key) }
-  prove every key, tally in @current { tally.seen == 0 and counts.get(key) == tally.forecast }
+  prove every key, tally in @current { tally.seen == 0 and counts.get(key) == tally.last }
 
   // A key that came in two intervals running keeps its place, so a flood of one-off keys can't push
   // it into the overflow.
   @current.retain((key, _) => @previous.has(key))
   @previous = counts
-  @previous_overflow = proof_only(@overflow.seen)
-  @overflow = Tally { forecast: @overflow.seen }
+  @overflow = Tally { last: @overflow.seen }
   @with_overflow(@previous.values())
 }
 

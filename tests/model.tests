@@ -93,8 +93,13 @@ fn Model.tighten(edit self) {
   for counter in counters {
     if @current.count(counter) * (@current.places.size + 1) <= @settings.target { continue }
     events = @recalculation.since.get(counter) else 0
-    pace = min(events * @settings.interval.micros() / max(window, 1), events * 32)
-    @current.paces[counter] = max(pace, @current.paces.get(counter) else 0)
+    measured = min(events * @settings.interval.micros() / max(window, 1), events * 32)
+    pace = max(measured, @current.paces.get(counter) else 0)
+    for other in counters {
+      if @current.count(other) >= @current.count(counter) {
+        @current.paces[other] = max(pace, @current.paces.get(other) else 0)
+      }
+    }
   }
 
   @recalculation = Recalculation { time: @latest, kept: @current.kept }

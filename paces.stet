@@ -1,0 +1,46 @@
+// Puts the paces that a surge projects into the order of the keys' counts. A short burst has a high
+// pace, and on its own that would thin its key more than one that has had far more events.
+
+import ./shares { Count }
+
+// A key that has had `count` events in this interval, and whose pace would bring `pace` in one.
+pub data Projection { count: Count, pace: Count }
+
+// For each count, the highest pace of any key that has had no more events.
+pub fn highest_by_count(keys: [Projection]) -> Map<Count, Count> {
+  claim every key in keys { result.has(key.count) }
+  claim every count, pace in result {
+    every key in keys {
+      if key.count <= count { key.pace <= pace }
+    }
+  }
+
+  claim every count, pace in result {
+    any key in keys { key.count <= count and key.pace == pace }
+  }
+
+  sorted = keys.sorted_by(key => key.count)
+  var paces = Map<Count, Count>(), highest: Count = 0
+  for i, key in sorted {
+    invariant every done in sorted[..i] { paces.has(done.count) and done.pace <= highest }
+    invariant highest == 0 or any done in sorted[..i] { done.pace == highest }
+    invariant every count, pace in paces {
+      every done in sorted[..i] {
+        if done.count <= count { done.pace <= pace }
+      }
+    }
+
+    invariant every count, pace in paces {
+      any done in sorted[..i] { done.count <= count and done.pace == pace }
+    }
+
+    invariant every count, _ in paces {
+      every later in sorted[i..] { count <= later.count }
+    }
+
+    highest = max(highest, key.pace)
+    paces[key.count] = highest
+  }
+
+  paces
+}
