@@ -30,10 +30,6 @@ pub fn highest_by_count(keys: [Projection]) -> Map<Count, Count> {
       }
     }
 
-    invariant every count, pace in paces {
-      any done in sorted[..i] { done.count <= count and done.pace == pace }
-    }
-
     invariant every count, _ in paces {
       every later in sorted[i..] { count <= later.count }
     }

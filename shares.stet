@@ -83,6 +83,8 @@ fn largest_share_within(counts: [Count], budget: Budget) -> Volume {
 
     // Once an end has moved, it's known to be on its own side of the budget.
     invariant fits == even_split or planned_volume(counts, fits) <= budget
+
+    // The prover finds this half by itself, but a reader needs both.
     invariant too_large == 2 * budget or planned_volume(counts, too_large) > budget
 
     middle = (fits + too_large) / 2
