@@ -37,25 +37,26 @@ fn main() {
 | `kept()`, `overshoot()` | This interval's volume, and what's still owed from earlier ones. |
 | `advance(now)` | Moves time on without an event, before you read rates after a silence. |
 
-A sampler is a plain value that uses no ports. To replay recorded events, pass a fixed start plus each event's offset as `now`. If one sampler feeds another, give them different salts and multiply the weights.
+A sampler is a plain value that uses no ports. To replay recorded events, pass a fixed start plus each event's offset as `now`. Check those times first: after one that's far ahead, no interval ends until the others catch up, and less and less is kept. If one sampler feeds another, give them different salts and multiply the weights.
 
 ## How rates are set
 - **Estimates.** A key's estimate is its count in the last interval, or its count so far in this one if that's more.
 - **Shares.** Every key is offered the same share of the budget. One that needs less is kept whole, and the rest divide what it leaves. Rates are whole numbers, so the plan can miss the budget by up to a third, when traffic is only a little over it.
-- **Surges.** Once an interval has kept its budget and an eighth of the target more, rates are recalculated early from each key's pace, and again after every further eighth. A key's estimate rises to its own pace, or to that of any key that has had no more events in this interval, so a burst can thin a commoner key too. An interval with a surge, like a busy first one, typically keeps 1.5 to 2 times the target, and more if hundreds of keys are new at once.
-- **Overshoot.** What's kept beyond the target lowers the following budgets until it's paid back, up to nine targets' worth.
+- **Surges.** Once an interval has kept its budget and an eighth of the target more, rates are recalculated early from each key's pace, and again after every further eighth. A key's estimate rises to its own pace, or to that of any key that has had no more events in this interval, so a burst can thin a commoner key too. An interval with a surge, like a busy first one, typically keeps 1.5 to 2 times the target, but several times the target if many busy keys are new and arrive one after another.
+- **Overshoot.** What's kept beyond the target lowers the following budgets until it's paid back, up to nine targets' worth. Rare keys are thinned too if they don't fit in a lowered budget.
 - **Falls.** A fall in traffic is noticed only when its interval ends, so the interval in which traffic drops sharply keeps well under the target.
 
 ## What's proved
 These hold for every call that returns. A budget is rounded down, by less than a billionth of the target.
 - A kept event's weight is exactly the rate in force when it was judged, and at a rate of 1 every event is kept.
 - An identifier that's kept at one rate is kept at every denser one, under any key and by any sampler with the same salt.
-- At every recalculation, in a surge too, a key is thinned no more than one that has had as many events or more, both in this interval and in the last. Between two, a key with a lower estimate never has a sparser rate. When one interval follows another, a key's estimate is what was counted under its own name, or the overflow's whole count if it's now in the overflow. So **the order by true counts stops at the overflow:**
+- At every recalculation, in a surge too, a key is thinned no more than one that has had as many events or more, both in this interval and in the last. Between recalculations the order is by estimates, which a surge may have raised above the counts. Events that go to the overflow are counted for it as a whole, and not for their own keys, so **the order stops at the overflow:**
   - A key in the overflow shares its rate, however rare or common the key is, and even if it had a place before.
   - A key that leaves the overflow starts from an estimate of 0, however much it sent. It's thinned as its events arrive, and until it has held a place for an interval, it can be thinned less than a rarer key.
+- When one interval follows another, a key's estimate is what was counted under its own name, or the overflow's whole count if it's now in the overflow.
 - At all times, in a surge too, a key has a rate of 1 if its counts in this interval and the last are each within an even split of the budget. The split is among this interval's places or the last one's, whichever are more, and the overflow, whose keys go by its whole count. The budget is that of the latest recalculation, and a surge lowers it, so a key that was whole when the interval began can still be thinned.
 - A key's rate is the densest that brings its estimate within the share. For the counts and the budget that it's given, the search for a share finds one whose planned volume is nearest the budget, of those from an even split up to twice the budget.
-- A surge's recalculation comes at the very event that passes the margin above, and at no other. It never loosens a rate. It raises each estimate as described above and no further, the overflow's too, unless the key has had no more than an even split of the target.
+- A surge's recalculation comes at the very event that passes the margin above, and at no other. It never loosens a rate. It raises an estimate to its projected pace, the overflow's too, unless the key has had no more than an even split of the target. An estimate goes higher only to match the pace of a key that has had no more events.
 - Every kept event is counted against the target, overshoot is carried over up to its limit, and any overshoot lowers the budget.
 - Counts are held for at most `max_keys` keys in this interval, and as many from the last. A key is in the overflow, and shares its rate, just when other keys hold every place.
 - A key takes a free place with its first event, and holds it for the interval. It keeps it for the next if, and only if, it had a place and events in both of the last two. No event loosens its own key's rate within an interval, and an empty interval clears every count and place.
