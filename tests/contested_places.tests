@@ -10,7 +10,15 @@ type SmallTarget = Int where 1 <= it <= 200
 type Places = Int where 0 <= it <= 5
 
 // `repeat` sends an identifier that's always kept, and `late` an event from an interval ago.
-type Step = send(Kind, u8) | repeat(Kind, u8) | late(Kind) | wait(u8) | next_interval
+// `wait` is in tenths of a second, and `set_back` in seconds.
+type Step =
+  | send(Kind, u8)
+  | repeat(Kind, u8)
+  | late(Kind)
+  | wait(u8)
+  | set_back(u8)
+  | advance
+  | next_interval
 
 type Pair { events: Sampler, model: Model, now: Duration = 0s, sent: Int = 0 }
 
@@ -26,11 +34,11 @@ fn Pair.run(edit self, step: Step) {
     :late(kind) => @send(kind, "{@sent}", @now - interval)
     // The sampler only learns of this wait from the next event.
     :wait(tenths) => @now += 100ms * tenths
+    :set_back(seconds) => @now -= 1s * seconds
+    :advance => @advance()
     :next_interval => {
-      @now = interval * (@now / interval + 1)
-      @events.advance(at(@now))
-      @model.advance(@now)
-      @expect_rates_in_order()
+      @now = @now.round_down(interval) + interval
+      @advance()
     }
   }
 
@@ -38,12 +46,18 @@ fn Pair.run(edit self, step: Step) {
   @expect_rare_keys_spared()
 }
 
+fn Pair.advance(edit self) {
+  @events.advance(at(@now))
+  @model.advance(@now)
+  if @model.recalculation.since.is_empty() { @expect_rates_in_order() }
+}
+
 fn Pair.send(edit self, kind: Kind, id: Str, time: Duration) {
   @model.advance(time)
   rate = @model.rate(@model.counter(kind.name))
   weight = @events.sample(kind.name, id, at(time))
   expect weight == rate or (weight is none and rate > 1)
-  @model.add(kind.name, weight is not none)
+  @model.add(kind.name, time, weight is not none)
   @sent += 1
   if @model.recalculation.since.is_empty() { @expect_rates_in_order() }
 }
@@ -128,4 +142,37 @@ test "they agree on a long stream in which keys gain, keep and lose places" {
   }
 
   expect gained >= 10 and held >= 10 and lost >= 10 and overflow_surges >= 10
+}
+
+// Runs of late events end at about the size and the length at which they take the sampler back.
+fn unsteady_step(edit rng: random.Rng) -> Step {
+  kind = Kind.all[rng.below(Kind.all.size)]
+  match rng.below(16) {
+    0..=5 => :send(kind, u8(rng.below(70)))
+    6 => :late(kind)
+    7..=10 => :wait(u8(50 * rng.below(6)))
+    11..=12 => :set_back(u8(5 * rng.below(12)))
+    13..=14 => :advance
+    else => :next_interval
+  }
+}
+
+test "they agree on a long stream whose clock keeps being set back" {
+  var pair = Pair.new(each(4, 60), each(2, 5)), rng = random.new(1)
+  var back_by_event = 0, back_by_advance = 0, caught_up = 0
+
+  // The stream drifts forward, so it starts well before the sampler was made.
+  pair.now = -10m
+  for _ in 0..3000 {
+    step = unsteady_step(edit rng)
+    (start, late_events) = (pair.model.start, pair.model.late_run.size)
+    pair.run(step)
+    if pair.model.start < start {
+      if step is :advance | :next_interval { back_by_advance += 1 } else { back_by_event += 1 }
+    } else if late_events >= 100 and pair.model.late_run.is_empty() {
+      caught_up += 1
+    }
+  }
+
+  expect back_by_event >= 10 and back_by_advance >= 10 and caught_up >= 10
 }

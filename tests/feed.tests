@@ -7,8 +7,11 @@ pub const interval = 10s
 // Under the default salt, this identifier is kept at every rate up to one in a million.
 pub const lucky_id = "lucky-1269681"
 
-// The time this long after the sampler was made.
-pub fn at(elapsed: Duration) -> MonotonicTime { MonotonicTime.distant_past() + 24h + elapsed }
+// The time this long after the sampler was made, which is midway through the clock's range.
+pub fn at(elapsed: Duration) -> MonotonicTime {
+  range = MonotonicTime.distant_future() - MonotonicTime.distant_past()
+  MonotonicTime.distant_past() + range / 2 + elapsed
+}
 
 pub data Feed { sampler: Sampler, intervals: Int = 0, events: Int = 0 }
 pub data Kept { key: Text, weight: Int }

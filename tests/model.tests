@@ -31,6 +31,9 @@ pub data Model {
   current: Period = Period {},
   last: Period = Period {},
   recalculation: Recalculation = Recalculation {},
+
+  // The times of the late events that have come in a row.
+  late_run: List<Duration> = [],
 }
 
 pub fn Model.new(settings: Settings) -> Model {
@@ -60,21 +63,33 @@ fn Model.budget(self) -> Int {
 
 // Ends the intervals one at a time, even the empty ones.
 pub fn Model.advance(edit self, now: Duration) {
-  @latest = max(@latest, now)
-  while now >= @start + @settings.interval {
-    @start += @settings.interval
-    @overshoot = (@overshoot + @current.kept - @settings.target).clamp(0, 9 * @settings.target)
-    places = @current.places.filter(key => {
-      @current.count(:own(key)) > 0 and @last.count(:own(key)) > 0
-    })
-
-    @last = replace(edit @current, Period { places })
-    @recalculation = Recalculation { time: @start }
-    @share = fit_share(@last.counts.values(), @budget())
+  interval = @settings.interval
+  if now >= @start {
+    @late_run.clear()
+  } else if @late_run.size >= 100 and @late_run.any(time => now >= time + interval * 2) {
+    @late_run.clear()
+    @latest = now
+    @end_interval(interval * now.micros().floor_div(interval.micros()))
   }
+
+  @latest = max(@latest, now)
+  while now >= @start + interval { @end_interval(@start + interval) }
 }
 
-pub fn Model.add(edit self, key: Str, is_kept: Bool) {
+fn Model.end_interval(edit self, next_start: Duration) {
+  @start = next_start
+  @overshoot = (@overshoot + @current.kept - @settings.target).clamp(0, 9 * @settings.target)
+  places =
+    @current.places.filter(key => { @current.count(:own(key)) > 0 and @last.count(:own(key)) > 0 })
+
+  @last = replace(edit @current, Period { places })
+  @recalculation = Recalculation { time: @start }
+  @share = fit_share(@last.counts.values(), @budget())
+}
+
+pub fn Model.add(edit self, key: Str, time: Duration, is_kept: Bool) {
+  if time < @start { @late_run.push(time) }
+
   counter = @counter(key)
   if counter is not :overflow { @current.places.push_unique(key) }
   @current.counts.increment(counter)
