@@ -7,20 +7,21 @@
 - **Should rare keys that fit the target pay for another key's surge?** Here they do, since a surge or an overshoot lowers the budget for all. With a target of 1,000, and 300 keys of 2 events each, only a third of their events were whole while another key surged. Sparing them would slow the paying back, and cost more volume in a surge.
 - **Should volume hold when traffic comes only every other interval?** Here the rates start afresh each time. With 500 busy keys that arrived one after another, volume stayed at about twice the target for good, since overshoot past nine targets is written off. Remembering counts for longer would hold it, but would keep thinning keys that have become rare.
 - **Is it right to stay under the target when traffic is a little over it?** Rates are whole, so a steady 1,400 events under a target of 1,000 keep about 700. Switching between rates of 1 and 2 would come nearer on average, but volume would swing from one interval to the next.
-- **Should the sampler recover from one time that's far in the future?** Here it can't tell the events that follow from late ones, so they all count in one interval until time catches up. In the end almost nothing is kept, even of rare keys. A monotonic clock can't cause this, but a bad timestamp in a replay can. Starting afresh when time goes far back would mend it, but then one very late event would clear every count.
 - **Is a shortfall made up later, as an overshoot is?** Here it isn't, so that a quiet night can't pay for a flood in the morning.
 
 ## Rules that must always hold
 1. A kept event's weight is exactly the rate that was in force when it was judged.
 2. An identifier that's kept at a sparse rate is kept at every denser one.
-3. At each recalculation, early or not, a key is thinned no more than one that has had as many events or more, both in this interval and in the last. The order stops at the overflow: events that were sent there count for the overflow as a whole, and never for their own key, even after it leaves.
+3. At each recalculation, whether it's early, on time or on going back, a key is thinned no more than one that has had as many events or more, both in this interval and in the last. The order stops at the overflow: events that were sent there count for the overflow as a whole, and never for their own key, even after it leaves.
 4. A key that needs no more than an even split of the budget is kept whole, at all times. Its need is its count in the last interval or so far in this one, whichever is more, and in the overflow it's the whole overflow's. The budget is that of the latest recalculation, so a surge lowers it.
-5. Volume stays near the target: a surge is tightened before its interval ends, and overshoot is paid back.
+5. Volume stays near the target: a surge is tightened before its interval ends, overshoot is paid back, and one bad time doesn't stop intervals from ending.
 6. However many keys arrive, only a set number are tracked, and the rest share one rate.
 
 ## Other rules
 - Places go to the first keys that arrive in an interval, except that a key which had a place and events in both of the last two intervals keeps its own. So if regular keys fill every place, new ones stay in the overflow.
-- Intervals are laid end to end from the time that the sampler was made. An event with an earlier time than the last counts in the current interval.
+- Intervals are laid end to end, in both directions, from the time that the sampler was made.
+- A run must have its 100 late events before the call that takes the sampler back, so the 100th event never does so itself.
+- Going back ends the run, and makes that call's time the latest seen. A `sample` that goes back is judged and counted in the new interval.
 - An interval with no events clears every count, and pays back one target of overshoot.
 - An interval's budget is target² / (target + overshoot). In a surge, all that the interval has kept so far counts as overshoot too.
 - A surge's pace is projected to at most 32 times the events that it was measured from, and not at all for a key that has had no more than an even split of the target.

@@ -7,6 +7,7 @@
 pub module
 
 import ./draws
+import ./lateness { LateRun }
 import ./ledger { Ledger }
 import ./shares { Volume }
 import ./traffic { Traffic }
@@ -40,11 +41,13 @@ pub type Sampler {
   share: Volume,
   interval_start: MonotonicTime,
   latest: MonotonicTime,
+  late_run: LateRun,
   recalculated_at: MonotonicTime,
   kept_at_recalculation: Count = 0,
 }
   claim @ledger.target == @settings.target and @traffic.max_keys == @settings.max_keys
   claim @kept_at_recalculation <= @ledger.kept
+  claim @interval_start <= @latest
   // Together, these keep a rare key whole at all times.
   claim @share >= @even_split()
   claim @traffic.spares_rare_keys(@settings.target)
@@ -94,6 +97,7 @@ pub fn Sampler.new(settings: Settings, now: MonotonicTime) -> Sampler {
     share: shares.fit_share([], unspent.budget()),
     interval_start: now,
     latest: now,
+    late_run: LateRun.new(),
     recalculated_at: now,
   }
 }
@@ -137,7 +141,17 @@ pub fn Sampler.sample(edit self, key: Str, id: [u8], now: MonotonicTime) -> Rate
 
   claim if @kept_at_recalculation != earlier { @has_rates_in_order() }
 
+  // It counts in the interval that `advance` leaves, and adds to the run if it's late for that one.
+  claim @interval_start == before.interval_start
+  claim if now < @interval_start {
+    @late_run.events == before.late_run.events + 1
+      and @late_run.earliest == min(before.late_run.earliest, now)
+  } else {
+    @late_run.events == 0
+  }
+
   @advance(now)
+  if now < @interval_start { @late_run.add(now) }
   weight = draws.judge(id, @rate(key), @settings.salt)
   spec budget = @ledger.budget_after(@kept_at_recalculation)
   spec keys = @traffic.sharers()
@@ -186,15 +200,31 @@ pub fn Sampler.kept(self) -> Count { @ledger.kept }
 pub fn Sampler.overshoot(self) -> Count { @ledger.overshoot }
 
 // Recalculates the rates if the interval has ended. `sample` does this itself, so it's only needed
-// before reading rates after a silence. An earlier time counts as part of the current interval.
+// before reading rates after a silence. A time before the current interval is late, and counts as
+// part of it, unless a long run of late events shows that the clock has gone back.
 pub fn Sampler.advance(edit self, now: MonotonicTime) {
-  spec ended = (now - old @interval_start) / (old @settings).interval
+  spec interval = (old @settings).interval
+  spec is_late = now < old @interval_start
+  spec run = old @late_run
+  spec goes_back = is_late and run.events >= 100 and (now - run.earliest) / interval >= 2
+
+  // Going back ends one ordinary interval, however far it goes.
+  spec ended = if goes_back { 1 } else { (now - old @interval_start) / interval }
   spec keys = (old @traffic).places_taken() + 1
   spec target = (old @settings).target
   spec unpaid = (old self).overshoot() + (old self).kept() - target
 
   claim @settings == old @settings and now - @interval_start < @settings.interval
-  claim if ended < 1 { identical(self, Sampler { ..old self, latest: @latest }) }
+  claim if ended < 1 {
+    identical(self, Sampler { ..old self, latest: @latest, late_run: @late_run })
+  }
+
+  // The new interval is the one on the grid that holds `now`.
+  claim if ended >= 1 { @interval_start <= now }
+  claim (@interval_start - old @interval_start) % interval == 0s
+  claim @latest == if ended >= 1 { now } else { max(old @latest, now) }
+  claim if is_late and not goes_back { @late_run == run } else { @late_run.events == 0 }
+
   claim if ended >= 1 {
     @overshoot() == max(min(unpaid, 9 * target) - (ended - 1) * target, 0)
   }
@@ -253,12 +283,20 @@ pub fn Sampler.advance(edit self, now: MonotonicTime) {
     }
   }
 
-  @latest = max(@latest, now)
   elapsed = now - @interval_start
-  if elapsed < @settings.interval { return }
+  if elapsed < 0s and not @late_run.shows_clock_went_back(now, @settings.interval) { return }
 
-  intervals_ended = elapsed / @settings.interval
-  @interval_start += @settings.interval * intervals_ended
+  @late_run = LateRun.new()
+  if 0s <= elapsed < @settings.interval {
+    @latest = max(@latest, now)
+    return
+  }
+
+  intervals_ended = if elapsed < 0s { 1 } else { elapsed / @settings.interval }
+  @interval_start += elapsed.round_down(@settings.interval)
+  spec steps = elapsed.micros().floor_div(interval.micros())
+  prove (@interval_start - old @interval_start).micros() == steps * interval.micros()
+  @latest = now
   @recalculated_at = @interval_start
   @kept_at_recalculation = 0
   @ledger.end_intervals(intervals_ended)

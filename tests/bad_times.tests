@@ -1,5 +1,5 @@
 import sampler { Sampler, Settings }
-import ./feed { Feed, at, interval, weights }
+import ./feed { Feed, at, interval, lucky_id, weights }
 
 test "volume returns to the target after one event that's stamped a year ahead" {
   var events = Sampler.new(Settings { target: 100, interval }, at(0s)), kept = 0
@@ -45,4 +45,96 @@ test "sampling recovers, however the sampler's time got ahead and by however muc
   }
 
   expect 900 <= total <= 1100
+}
+
+// A sampler whose time is 1,000 s, and which has since had this many events at 5 s.
+fn after_late_events(count: Int) -> Sampler {
+  var events = Sampler.new(Settings { target: 1000, interval }, at(0s))
+  events.advance(at(1000s))
+  send(edit events, count, 5s)
+  events
+}
+
+fn send(edit events: Sampler, count: Int, time: Duration) {
+  for n in 0..count { _ = events.sample("a", "trace-{n}", at(time)) }
+}
+
+test "100 late events and two intervals take the sampler back, to an interval on its grid" {
+  var events = after_late_events(100)
+  events.advance(at(25s - 1us))
+  expect events.kept() == 100
+  events.advance(at(25s))
+  expect events.kept() == 0 and events.estimate("a") == 100
+  send(edit events, 1, 29s)
+  expect events.kept() == 1
+  events.advance(at(30s))
+  expect events.kept() == 0 and events.estimate("a") == 1
+}
+
+test "an event that takes the sampler back is judged and counted in the new interval" {
+  var events = after_late_events(100)
+  expect events.sample("a", "back", at(25s)) == 1
+  expect events.kept() == 1
+}
+
+test "99 late events don't take the sampler back, and an advance doesn't add to them" {
+  var events = after_late_events(99)
+  for _ in 0..2 {
+    events.advance(at(25s))
+    expect events.kept() == 99
+  }
+}
+
+test "the event that brings a run to 100 doesn't take the sampler back, but the next call can" {
+  var events = after_late_events(99)
+  send(edit events, 1, 25s)
+  expect events.kept() == 100
+  events.advance(at(25s))
+  expect events.kept() == 0
+}
+
+test "an event that isn't late ends the run" {
+  var events = after_late_events(50)
+  send(edit events, 1, 1000s)
+  send(edit events, 50, 5s)
+  events.advance(at(25s))
+  expect events.kept() == 101
+}
+
+test "an advance that isn't late ends the run" {
+  var events = after_late_events(100)
+  events.advance(at(1000s))
+  events.advance(at(25s))
+  expect events.kept() == 100
+}
+
+test "a run's earliest time is its earliest event's, and never an advance's" {
+  var events = after_late_events(100)
+  events.advance(at(-1h))
+  events.advance(at(24s))
+  expect events.kept() == 100
+  send(edit events, 1, 4s)
+  events.advance(at(24s))
+  expect events.kept() == 0
+}
+
+test "the grid and the overshoot carry back to before the sampler was made" {
+  var events = Sampler.new(Settings { target: 10, interval }, at(0s))
+  for _ in 0..100 { _ = events.sample("a", lucky_id, at(-45s)) }
+  expect events.sample("a", lucky_id, at(-25s)) == 100
+  events.advance(at(-20s - 1us))
+  expect events.kept() == 1 and events.overshoot() == 90
+  events.advance(at(-20s))
+  expect events.kept() == 0 and events.overshoot() == 81
+}
+
+test "the sampler goes back across the whole range of times" {
+  start = MonotonicTime.distant_past()
+  var events = Sampler.new(Settings { target: 1000, interval }, start)
+  events.advance(MonotonicTime.distant_future())
+  for _ in 0..100 { _ = events.sample("a", "", start) }
+  for elapsed in [20s, 30s - 1us] { _ = events.sample("a", "", start + elapsed) }
+  expect events.kept() == 2
+  events.advance(start + 30s)
+  expect events.kept() == 0
 }
