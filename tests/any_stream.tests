@@ -11,6 +11,7 @@ type SmallTarget = Int where 1 <= it <= 200
 test "the rules hold for any stream" (target: SmallTarget, steps: List<Step>) {
   var events = Sampler.new(Settings { target, interval, max_keys: 3 }, at(0s))
   var elapsed = 0s, interval_end = interval, counts = [0; 3], sent = 0, kept = 0, owed = 0
+  var last_counts = [0; 3], empty_intervals = 0
   for step in steps {
     match step {
       :send(kind, count) => for _ in 0..count {
@@ -28,7 +29,9 @@ test "the rules hold for any stream" (target: SmallTarget, steps: List<Step>) {
         while elapsed >= interval_end {
           owed = (owed + kept - target).clamp(0, 9 * target)
           interval_end += interval
-          if elapsed < interval_end { expect_rates_follow(events, counts) }
+          empty_intervals = if counts.sum() == 0 { empty_intervals + 1 } else { 0 }
+          if empty_intervals == 0 or empty_intervals == 10 { last_counts = counts }
+          if elapsed < interval_end { expect_rates_follow(events, last_counts) }
           counts = [0; 3]
           kept = 0
         }

@@ -10,12 +10,13 @@ type SmallTarget = Int where 1 <= it <= 200
 type Places = Int where 0 <= it <= 5
 
 // `repeat` sends an identifier that's always kept, and `late` an event from an interval ago.
-// `wait` is in tenths of a second, and `set_back` in seconds.
+// `wait` is in tenths of a second, and `long_wait` and `set_back` are in seconds.
 type Step =
   | send(Kind, u8)
   | repeat(Kind, u8)
   | late(Kind)
   | wait(u8)
+  | long_wait(u8)
   | set_back(u8)
   | advance
   | next_interval
@@ -34,6 +35,7 @@ fn Pair.run(edit self, step: Step) {
     :late(kind) => @send(kind, "{@sent}", @now - interval)
     // The sampler only learns of this wait from the next event.
     :wait(tenths) => @now += 100ms * tenths
+    :long_wait(seconds) => @now += 1s * seconds
     :set_back(seconds) => @now -= 1s * seconds
     :advance => @advance()
     :next_interval => {
@@ -175,4 +177,29 @@ test "they agree on a long stream whose clock keeps being set back" {
   }
 
   expect back_by_event >= 10 and back_by_advance >= 10 and caught_up >= 10
+}
+
+// Silences are of about the length that clears the counts, and some are broken up by advances.
+fn sparse_step(edit rng: random.Rng) -> Step {
+  kind = Kind.all[rng.below(Kind.all.size)]
+  match rng.below(16) {
+    0..=5 => :send(kind, u8(rng.below(40)))
+    6 => :repeat(kind, u8(rng.below(80)))
+    7 => :late(kind)
+    8..=10 => :long_wait(u8(10 * rng.below(12)))
+    11..=12 => :advance
+    else => :next_interval
+  }
+}
+
+test "they agree on a long stream with short and long silences" {
+  var pair = Pair.new(each(4, 60), each(0, 2, 5)), rng = random.new(1)
+  var ninths = 0, tenths = 0
+  for _ in 0..2000 {
+    pair.run(sparse_step(edit rng))
+    ninths += Int(pair.model.empty_intervals == 9)
+    tenths += Int(pair.model.empty_intervals == 10)
+  }
+
+  expect ninths >= 10 and tenths >= 10
 }

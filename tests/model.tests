@@ -29,7 +29,10 @@ pub data Model {
   latest: Duration = 0s,
   start: Duration = 0s,
   current: Period = Period {},
+
+  // The last interval that had events, and how many have ended empty since.
   last: Period = Period {},
+  empty_intervals: Int = 0,
   recalculation: Recalculation = Recalculation {},
 
   // The times of the late events that have come in a row.
@@ -79,10 +82,21 @@ pub fn Model.advance(edit self, now: Duration) {
 fn Model.end_interval(edit self, next_start: Duration) {
   @start = next_start
   @overshoot = (@overshoot + @current.kept - @settings.target).clamp(0, 9 * @settings.target)
-  places =
-    @current.places.filter(key => { @current.count(:own(key)) > 0 and @last.count(:own(key)) > 0 })
+  if @current.counts.is_empty() {
+    @empty_intervals += 1
+    if @empty_intervals == 10 {
+      @current = Period {}
+      @last = Period {}
+    }
+  } else {
+    places = @current.places.filter(key => {
+      @current.count(:own(key)) > 0 and @last.count(:own(key)) > 0
+    })
 
-  @last = replace(edit @current, Period { places })
+    @last = replace(edit @current, Period { places })
+    @empty_intervals = 0
+  }
+
   @recalculation = Recalculation { time: @start }
   @share = fit_share(@last.counts.values(), @budget())
 }
