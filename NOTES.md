@@ -5,16 +5,17 @@
 - **Does it cover a key that leaves the overflow?** Here it doesn't. Its own count was never kept, so it starts from 0, as a new key does. If `hot` sent 50,000 events into the overflow and `b` sent 500 from a place, then at the recalculation `b` is thinned, while `hot` has a rate of 1 if a place is free. Starting it from the overflow's count would only turn the fault around, and thin every new rare key for an interval. Keeping too much is the safer mistake, since it's caught as a surge and paid back.
 - **What if the rare keys alone exceed the target?** Here the target wins, and they're thinned too.
 - **Should rare keys that fit the target pay for another key's surge?** Here they do, since a surge or an overshoot lowers the budget for all. With a target of 1,000, and 300 keys of 2 events each, only a third of their events were whole while another key surged. Sparing them would slow the paying back, and cost more volume in a surge.
-- **Should volume hold when traffic comes only every other interval?** Here the rates start afresh each time. With 500 busy keys that arrived one after another, volume stayed at about twice the target for good, since overshoot past nine targets is written off. Remembering counts for longer would hold it, but would keep thinning keys that have become rare.
 - **Is it right to stay under the target when traffic is a little over it?** Rates are whole, so a steady 1,400 events under a target of 1,000 keep about 700. Switching between rates of 1 and 2 would come nearer on average, but volume would swing from one interval to the next.
 - **Is a shortfall made up later, as an overshoot is?** Here it isn't, so that a quiet night can't pay for a flood in the morning.
 
 ## Rules that must always hold
+Here and below, "the last interval" and "the last two" skip empty ones, until the tenth in a row clears every count and place.
+
 1. A kept event's weight is exactly the rate that was in force when it was judged.
 2. An identifier that's kept at a sparse rate is kept at every denser one.
-3. At each recalculation, whether it's early, on time or on going back, a key is thinned no more than one that has had as many events or more, both in this interval and in the last. The order stops at the overflow: events that were sent there count for the overflow as a whole, and never for their own key, even after it leaves.
+3. At each recalculation, whether it's early, on time, after a silence or on going back, a key is thinned no more than one that has had as many events or more, both in this interval and in the last. The order stops at the overflow: events that were sent there count for the overflow as a whole, and never for their own key, even after it leaves.
 4. A key that needs no more than an even split of the budget is kept whole, at all times. Its need is its count in the last interval or so far in this one, whichever is more, and in the overflow it's the whole overflow's. The budget is that of the latest recalculation, so a surge lowers it.
-5. Volume stays near the target: a surge is tightened before its interval ends, overshoot is paid back, and one bad time doesn't stop intervals from ending.
+5. Volume stays near the target: a surge is tightened before its interval ends, overshoot is paid back, a short silence loses no counts, and one bad time doesn't stop intervals from ending.
 6. However many keys arrive, only a set number are tracked, and the rest share one rate.
 
 ## Other rules
@@ -22,7 +23,7 @@
 - Intervals are laid end to end, in both directions, from the time that the sampler was made.
 - A run must have its 100 late events before the call that takes the sampler back, so the 100th event never does so itself.
 - Going back ends the run, and makes that call's time the latest seen. A `sample` that goes back is judged and counted in the new interval.
-- An interval with no events clears every count, and pays back one target of overshoot.
+- Any event makes its interval not empty, even one that's dropped, late or in the overflow.
 - An interval's budget is target² / (target + overshoot). In a surge, all that the interval has kept so far counts as overshoot too.
 - A surge's pace is projected to at most 32 times the events that it was measured from, and not at all for a key that has had no more than an even split of the target.
 - Keys and identifiers are compared byte for byte, and may be empty. An identifier that's repeated counts as an event each time.

@@ -24,7 +24,7 @@ fn main() {
 | Setting | Default | Meaning |
 |-|-|-|
 | `target` | | Events to keep in each interval, over all keys. |
-| `interval` | | How often the rates are recalculated. |
+| `interval` | | How often the rates are recalculated. If events come in batches, make it no shorter than the time between them. |
 | `max_keys` | 500 | Keys that get a rate of their own. The rest share the overflow rate. Keep it well under `target`, or a flood of keys leaves too little for the rare ones. |
 | `salt` | zeros | The 16-byte key under which identifiers are hashed, by SipHash-2-4. Samplers with the same salt agree on what to keep. Make it secret if outsiders choose identifiers. |
 
@@ -45,35 +45,37 @@ A sampler is a plain value that uses no ports. To replay recorded events, pass a
 - **Surges.** Once an interval has kept its budget and an eighth of the target more, rates are recalculated early from each key's pace, and again after every further eighth. A key's estimate rises to its own pace, or to that of any key that has had no more events in this interval, so a burst can thin a commoner key too. An interval with a surge, like a busy first one, typically keeps 1.5 to 2 times the target, but several times the target if many busy keys are new and arrive one after another.
 - **Overshoot.** What's kept beyond the target lowers the following budgets until it's paid back, up to nine targets' worth. Rare keys are thinned too if they don't fit in a lowered budget.
 - **Falls.** A fall in traffic is noticed only when its interval ends, so the interval in which traffic drops sharply keeps well under the target.
+- **Silences.** Up to nine empty intervals in a row change no count, estimate or place, and "the last interval" or "the last two" always skips the empty ones. The tenth clears every count and place. Each pays back one target of overshoot, and the rates follow the budget that this leaves. It makes no difference whether `advance` is called meanwhile.
 - **Late events.** A time is late if it's before the start of the current interval, and a late event counts in the current interval. Late events in a row make a run, which any `sample` or `advance` that isn't late ends. An `advance` never adds to it.
 - **Going back.** Once a run has 100 events, a late `sample` or `advance` that's at least two intervals after the run's earliest time takes the sampler back. The current interval ends as an ordinary one, with its counts and overshoot carried over, and the new one is the interval on the original grid that holds that call's time. So the sampler recovers from a timestamp that's far ahead, or a clock that's set back.
 
 ## Limits
 - **After a bad time, volume is low until the sampler goes back,** and rare keys may be thinned. That takes 100 events and two intervals, and starts again with each further bad time that isn't late.
 - **A long unbroken backlog of old events takes the sampler back too.** That costs extra volume, since each old interval gets a target of its own, and the return to the present counts as a silence.
+- **An interval with even one event isn't empty.** One stray event between two batches replaces the first batch's counts, so the second is met as a surge of new keys, and can keep several times the target. Use an interval that's no shorter than the time between batches.
 
 ## What's proved
 These hold for every call that returns. A budget is rounded down, by less than a billionth of the target.
 - A kept event's weight is exactly the rate in force when it was judged, and at a rate of 1 every event is kept.
 - An identifier that's kept at one rate is kept at every denser one, under any key and by any sampler with the same salt.
-- At every recalculation, in a surge or on going back too, a key is thinned no more than one that has had as many events or more, both in this interval and in the last. Between recalculations the order is by estimates, which a surge may have raised above the counts. Events that go to the overflow are counted for it as a whole, and not for their own keys, so **the order stops at the overflow:**
+- At every recalculation, in a surge, after a silence or on going back too, a key is thinned no more than one that has had as many events or more, both in this interval and in the last. Between recalculations the order is by estimates, which a surge may have raised above the counts. Events that go to the overflow are counted for it as a whole, and not for their own keys, so **the order stops at the overflow:**
   - A key in the overflow shares its rate, however rare or common the key is, and even if it had a place before.
   - A key that leaves the overflow starts from an estimate of 0, however much it sent. It's thinned as its events arrive, and until it has held a place for an interval, it can be thinned less than a rarer key.
-- When one interval follows another, a key's estimate is what was counted under its own name, or the overflow's whole count if it's now in the overflow.
+- When an interval with events ends, a key's estimate is what was counted under its own name, or the overflow's whole count if it's now in the overflow. Up to nine empty intervals in a row change no count, estimate or place, however many calls end them, and the tenth clears them all.
 - At all times, in a surge too, a key has a rate of 1 if its counts in this interval and the last are each within an even split of the budget. The split is among this interval's places or the last one's, whichever are more, and the overflow, whose keys go by its whole count. The budget is that of the latest recalculation, and a surge lowers it, so a key that was whole when the interval began can still be thinned.
 - A key's rate is the densest that brings its estimate within the share. For the counts and the budget that it's given, the search for a share finds one whose planned volume is nearest the budget, of those from an even split up to twice the budget.
 - A surge's recalculation comes at the very event that passes the margin above, and at no other. It never loosens a rate. It raises an estimate to its projected pace, the overflow's too, unless the key has had no more than an even split of the target. An estimate goes higher only to match the pace of a key that has had no more events.
 - Every kept event is counted against the target, overshoot is carried over up to its limit, and any overshoot lowers the budget.
 - Counts are held for at most `max_keys` keys in this interval, and as many from the last. A key is in the overflow, and shares its rate, just when other keys hold every place.
-- A key takes a free place with its first event, and holds it for the interval. It keeps it for the next if, and only if, it had a place and events in both of the last two. No event loosens its own key's rate within an interval, and an empty interval clears every count and place.
+- A key takes a free place with its first event, and holds it for the interval. It keeps it for the next if, and only if, it had a place and events in both of the last two. No event loosens its own key's rate within an interval.
 - The sampler goes back just when the rule above says, and that ends exactly one interval. Intervals stay on their grid, and each new one holds the time of the call that began it.
 
 **Only tested:**
-- That volume ends up near the target, in a surge and after a bad time too.
+- That volume ends up near the target, in a surge, in batches and after a bad time too.
 - That each recalculation fits the share to all the right estimates and the right budget, and measures each pace over the right events and time.
 - Which keys and rates `rates()` lists.
 - That the hash keeps one identifier in so many, so that weights add up to about the true count.
 
-Besides fixed cases, the tests compare the sampler's weights, estimates and rates with a plain model's, on generated streams that have surges, late events, clocks that are set back and more keys than places.
+Besides fixed cases, the tests compare the sampler's weights, estimates and rates with a plain model's, on generated streams that have surges, silences, late events, clocks that are set back and more keys than places.
 
 **Checked at run time:** that settings are in range, and that counts and sums don't overflow.

@@ -117,6 +117,7 @@ pub fn Sampler.sample(edit self, key: Str, id: [u8], now: MonotonicTime) -> Rate
     other == key or @traffic.seen(other) == before.traffic.seen(other)
   }
 
+  claim @traffic.has_events() and @traffic.empty_intervals == before.traffic.empty_intervals
   claim @traffic.overflow_seen() == before.traffic.overflow_seen() + Int(before.is_overflow(key))
   claim @traffic.need(key) == max(before.traffic.need(key), before.traffic.count(key) + 1)
 
@@ -210,7 +211,12 @@ pub fn Sampler.advance(edit self, now: MonotonicTime) {
 
   // Going back ends one ordinary interval, however far it goes.
   spec ended = if goes_back { 1 } else { (now - old @interval_start) / interval }
-  spec keys = (old @traffic).places_taken() + 1
+
+  // `silence` is how many empty intervals in a row have ended, with those that earlier calls ended.
+  spec had_events = (old @traffic).has_events()
+  spec silence = if had_events { ended - 1 } else { (old @traffic).empty_intervals + ended }
+  spec has_new_counts = ended >= 1 and had_events and silence <= 9
+  spec keys = if had_events { (old @traffic).places_taken() + 1 } else { (old @traffic).sharers() }
   spec target = (old @settings).target
   spec unpaid = (old self).overshoot() + (old self).kept() - target
 
@@ -229,14 +235,22 @@ pub fn Sampler.advance(edit self, now: MonotonicTime) {
     @overshoot() == max(min(unpaid, 9 * target) - (ended - 1) * target, 0)
   }
 
-  // The new rates follow from the counts of the interval that has just ended.
-  claim if ended == 1 {
+  claim if ended >= 1 {
+    @traffic.empty_intervals == silence and not @traffic.has_events()
+  }
+
+  // The new rates follow from the counts of the interval that had events.
+  claim if has_new_counts {
+    every key: Text { @traffic.last_seen(key) == (old @traffic).seen(key) }
+  }
+
+  claim if has_new_counts {
     every key: Text {
       @is_overflow(key) or @estimate(key) == (old @traffic).seen(key)
     }
   }
 
-  claim if ended == 1 {
+  claim if has_new_counts {
     every key: Text {
       if @is_overflow(key) { @estimate(key) == (old @traffic).overflow_seen() }
     }
@@ -245,7 +259,7 @@ pub fn Sampler.advance(edit self, now: MonotonicTime) {
   claim if ended >= 1 { @has_rates_in_order() }
 
   // Keys outside the overflow are in the order of what they sent under their own names.
-  claim if ended >= 1 {
+  claim if ended >= 1 and had_events {
     every rarer: Text {
       every commoner: Text {
         if (old @traffic).seen(rarer) <= (old @traffic).seen(commoner) {
@@ -256,15 +270,24 @@ pub fn Sampler.advance(edit self, now: MonotonicTime) {
   }
 
   // Only a key that had a place and events in both of the last two intervals keeps its place.
-  claim if ended == 1 {
+  claim if has_new_counts {
     every key: Text {
       is_regular = (old @traffic).seen(key) > 0 and (old @traffic).last_seen(key) > 0
       @traffic.has_place(key) == is_regular
     }
   }
 
-  // An empty interval clears every count, and frees every place.
-  claim if ended > 1 {
+  // Up to nine empty intervals in a row change no count, estimate or place.
+  claim if not had_events and silence <= 9 {
+    every key: Text {
+      @traffic.last_seen(key) == (old @traffic).last_seen(key)
+        and @estimate(key) == (old self).estimate(key)
+        and @traffic.has_place(key) == (old @traffic).has_place(key)
+    }
+  }
+
+  // The tenth clears every count, and frees every place.
+  claim if ended >= 1 and silence >= 10 {
     every key: Text { @estimate(key) == 0 and not @traffic.has_place(key) }
   }
 
@@ -300,10 +323,7 @@ pub fn Sampler.advance(edit self, now: MonotonicTime) {
   @recalculated_at = @interval_start
   @kept_at_recalculation = 0
   @ledger.end_intervals(intervals_ended)
-
-  // If more than one has ended then the last was empty, and the counts are out of date.
-  if intervals_ended > 1 { @traffic = Traffic.new(@settings.max_keys) }
-  counts = @traffic.end_interval()
+  counts = @traffic.end_intervals(intervals_ended)
   @share = shares.fit_share(counts, @ledger.budget())
 
   spec budget = @ledger.budget()

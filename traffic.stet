@@ -8,10 +8,15 @@ import ./shares { Count }
 // interval. A steeper surge is caught by the recalculations that follow.
 const max_extrapolation = 32
 
+// Counts and places outlast this many empty intervals in a row, so that a batch isn't taken for a
+// surge of new keys.
+const max_empty_intervals = 9
+
 // `last` is how many events the last interval brought, and `seen` how many this one has. `recent`
 // counts those since the last recalculation, and `pace` is what a surge has projected, if anything.
 type Tally { last: Count = 0, seen: Count = 0, recent: Count = 0, pace: Count = 0 }
   claim @seen > 0 or @pace == 0
+  claim @recent <= @seen
 
 fn Tally.add(edit self) {
   @seen += 1
@@ -45,12 +50,15 @@ fn Tally.project(self, window: Duration, interval: Duration, rare_limit: Count) 
 }
 
 // The last interval's counts are apart from the places, so that a key which never comes back
-// doesn't hold a place for an interval.
+// doesn't hold a place for an interval. Here "the last interval" always skips any empty ones.
 pub type Traffic {
   pub readonly max_keys: Count,
   current: Map<Text, Tally> = Map(),
   previous: Map<Text, Count> = Map(),
   overflow: Tally = Tally {},
+
+  // How many intervals in a row have ended with no events.
+  pub readonly empty_intervals: Count = 0,
 }
   claim @current.size <= @max_keys and @previous.size <= @max_keys
   claim every _, count in @previous { count > 0 }
@@ -226,9 +234,55 @@ pub fn Traffic.project(
   @with_overflow(@current.map((_, tally) => tally.estimate()))
 }
 
-// Makes this interval's counts the forecast for the next, and returns them.
-pub fn Traffic.end_interval(edit self) -> List<Count> {
-  claim result.size <= @sharers() <= (old self).places_taken() + 1
+// Closes the current interval, and any empty ones that followed it. Returns the counts that are the
+// forecast for the next.
+pub fn Traffic.end_intervals(edit self, intervals: Count) -> List<Count> {
+  require intervals >= 1
+
+  spec had_events = (old self).has_events()
+  claim @empty_intervals
+    == if had_events { intervals - 1 } else { old @empty_intervals + intervals }
+  claim result.size <= @sharers()
+  claim @sharers() <= if had_events { (old self).places_taken() + 1 } else { (old self).sharers() }
+  claim every target: Int { @spares_rare_keys(target) }
+  claim not @has_events()
+  claim every key: Text { @need(key) == @estimate(key) and @recent(key) == 0 }
+
+  claim if @empty_intervals >= 10 {
+    @overflow_estimate() == 0 and every key: Text { @last_seen(key) == 0 and not @has_place(key) }
+  } else if had_events {
+    @overflow_estimate() == (old self).overflow_seen() and every key: Text {
+      @last_seen(key) == (old self).seen(key)
+        and @has_place(key) == ((old self).seen(key) > 0 and (old self).last_seen(key) > 0)
+    }
+  } else {
+    identical(self, Traffic { ..old self, empty_intervals: @empty_intervals })
+  }
+
+  if @has_events() {
+    @roll_over()
+    @empty_intervals = intervals - 1
+  } else {
+    @empty_intervals += intervals
+  }
+
+  if @empty_intervals > max_empty_intervals {
+    self = Traffic { max_keys: @max_keys, empty_intervals: @empty_intervals }
+  }
+
+  @with_overflow(@previous.values())
+}
+
+// Whether this interval has had any event, kept or not.
+pub fn Traffic.has_events(self) -> Bool {
+  claim result == (@overflow_seen() > 0 or any key: Text { @seen(key) > 0 })
+
+  @overflow.seen > 0 or @current.any((_, tally) => tally.seen > 0)
+}
+
+// Makes this interval's counts the last interval's.
+fn Traffic.roll_over(edit self) {
+  claim @sharers() <= (old self).places_taken() + 1
   claim every target: Int { @spares_rare_keys(target) }
   claim every key: Text { @seen(key) == 0 and @recent(key) == 0 }
   claim every key: Text { @is_overflow(key) or @estimate(key) == (old self).seen(key) }
@@ -262,7 +316,6 @@ pub fn Traffic.end_interval(edit self) -> List<Count> {
   @current.retain((key, _) => @previous.has(key))
   @previous = counts
   @overflow = Tally { last: @overflow.seen }
-  @with_overflow(@previous.values())
 }
 
 // The overflow competes for the budget as one more key.

@@ -36,13 +36,13 @@ test "a key that has become rare is whole again in the next interval" {
   expect run.sampler.estimate("ok") == 5 and run.sampler.rate("ok") == 1
 }
 
-test "a silence clears the counts, and intervals stay on their grid" {
+test "a long silence clears the counts, and intervals stay on their grid" {
   var events = Sampler.new(Settings { target: 10, interval }, at(0s))
   for n in 0..500 { _ = events.sample("ok", "{n}", at(9s)) }
-  expect events.sample("ok", "a", at(25s)) == 1
-  events.advance(at(30s - 1us))
+  expect events.sample("ok", "a", at(115s)) == 1
+  events.advance(at(120s - 1us))
   expect events.kept() == 1
-  events.advance(at(30s))
+  events.advance(at(120s))
   expect events.kept() == 0
 }
 

@@ -22,7 +22,7 @@ test "a flood of one-off keys doesn't displace a regular rare key" {
   }
 }
 
-test "a regular key gives up its place after a silent interval" {
+test "a regular key gives up its place after an interval in which only others send" {
   var run = Feed.new(Settings { target: 100, interval, max_keys: 1 })
   for _ in 0..2 { _ = run.run_interval([("old", 5)]) }
   expect run.sampler.is_overflow("new")

@@ -1,5 +1,5 @@
 import sampler { Sampler, Settings }
-import ./feed { at, interval }
+import ./feed { at, interval, lucky_id }
 
 test "batches that come every other interval settle near the target" {
   var events = Sampler.new(Settings { target: 100, interval: 30s }, at(0s)), kept = 0
@@ -37,4 +37,56 @@ test "batches settle near the target, across any short silence" (
   }
 
   expect 500 <= kept <= 700
+}
+
+test "counts outlast nine empty intervals and not ten, whether or not advance is called" {
+  var events = Sampler.new(Settings { target: 100, interval }, at(0s))
+  for n in 0..1000 { _ = events.sample("a", "trace-{n}", at(10ms * n)) }
+  is_advanced = each(false, true)
+
+  if is_advanced {
+    for second in 10..100 { events.advance(at(1s * second)) }
+  }
+
+  events.advance(at(100s))
+  expect events.estimate("a") == 1000 and events.rate("a") == 10 and events.overshoot() == 0
+
+  if is_advanced {
+    for second in 101..110 { events.advance(at(1s * second)) }
+  }
+
+  events.advance(at(110s))
+  expect events.estimate("a") == 0 and events.rate("a") == 1 and events.rates().is_empty()
+}
+
+test "a key earns and keeps its place across empty intervals" {
+  var events = Sampler.new(Settings { target: 100, interval, max_keys: 1 }, at(0s))
+  for time in [0s, 20s] { _ = events.sample("a", "trace-0", at(time)) }
+  events.advance(at(40s))
+  expect not events.is_overflow("a") and events.estimate("a") == 1 and events.is_overflow("b")
+}
+
+// Returns the overshoot and the key's rate, after 400 events were kept under a target of 100.
+fn after_empty_intervals(count: Int) -> (Int, Int) {
+  var events = Sampler.new(Settings { target: 100, interval }, at(0s))
+  for _ in 0..400 { _ = events.sample("a", lucky_id, at(0s)) }
+  events.advance(at(interval * (count + 1)))
+  (events.overshoot(), events.rate("a"))
+}
+
+// The budgets are 25, 33.3, 50 and 100.
+test after_empty_intervals {
+  0 => (300, 16)
+  1 => (200, 12)
+  2 => (100, 8)
+  3 => (0, 4)
+}
+
+test "an interval with one event isn't empty, even if it's dropped, late or in the overflow" {
+  var events = Sampler.new(Settings { target: 10, interval, max_keys: each(0, 1) }, at(0s))
+  for n in 0..1000 { _ = events.sample("a", "trace-{n}", at(0s)) }
+  events.advance(at(interval))
+  expect events.sample("a", "trace-0", at(each(0s, interval))) is none
+  events.advance(at(interval * 2))
+  expect events.estimate("a") == 1
 }

@@ -43,8 +43,8 @@ test "a surge of excess keys gets its rate from their pace together" {
 test "a surge after an earlier one is caught just as soon" {
   var events = Sampler.new(Settings { target: 80, interval }, at(0s))
 
-  // The empty interval between them clears the first one's count, and pays back its overshoot.
-  for start in [0s, interval * 2] {
+  // The ten empty intervals between them clear the first one's count, and pay back its overshoot.
+  for start in [0s, interval * 11] {
     for n in 1..=90 { _ = events.sample("ok", "{n}", at(start + 10ms * n)) }
     expect events.estimate("ok") == 90 and events.rate("ok") == 1
     _ = events.sample("ok", "91", at(start + 910ms))
@@ -54,7 +54,10 @@ test "a surge after an earlier one is caught just as soon" {
 
 test "a surge while overshoot is owed is caught sooner, and held tighter" {
   var events = Sampler.new(Settings { target: 80, interval }, at(0s))
-  for _ in 0..240 { _ = events.sample("ok", lucky_id, at(0s)) }
+  for _ in 0..239 { _ = events.sample("ok", lucky_id, at(0s)) }
+
+  // An interval with one event leaves the key rare again.
+  _ = events.sample("ok", lucky_id, at(interval))
   events.advance(at(interval * 2))
   expect events.overshoot() == 80
 
