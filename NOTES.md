@@ -11,7 +11,7 @@
 ## Rules that must always hold
 Here and below, "the last interval" and "the last two" skip empty ones, until the tenth in a row clears every count and place.
 
-1. A kept event's weight is exactly the rate that was in force when it was judged.
+1. A kept event's weight is exactly the rate that was in force when it was judged, and a weight of N means that its identifier was kept at one in N.
 2. An identifier that's kept at a sparse rate is kept at every denser one.
 3. At each recalculation, whether it's early, on time, after a silence or on going back, a key is thinned no more than one that has had as many events or more, both in this interval and in the last. The order stops at the overflow: events that were sent there count for the overflow as a whole, and never for their own key, even after it leaves.
 4. A key that needs no more than an even split of the budget is kept whole, at all times. Its need is its count in the last interval or so far in this one, whichever is more, and in the overflow it's the whole overflow's. The budget is that of the latest recalculation, so a surge lowers it.

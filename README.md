@@ -56,7 +56,7 @@ A sampler is a plain value that uses no ports. To replay recorded events, pass a
 
 ## What's proved
 These hold for every call that returns. A budget is rounded down, by less than a billionth of the target.
-- A kept event's weight is exactly the rate in force when it was judged, and at a rate of 1 every event is kept.
+- A kept event's weight is exactly the rate in force when it was judged, and that's the rate that was applied: at a rate of N, an event is kept if, and only if, its identifier's hash is in the lowest Nth of the range. So at a rate of 1 every event is kept.
 - An identifier that's kept at one rate is kept at every denser one, under any key and by any sampler with the same salt.
 - At every recalculation, in a surge, after a silence or on going back too, a key is thinned no more than one that has had as many events or more, both in this interval and in the last. Between recalculations the order is by estimates, which a surge may have raised above the counts. Events that go to the overflow are counted for it as a whole, and not for their own keys, so **the order stops at the overflow:**
   - A key in the overflow shares its rate, however rare or common the key is, and even if it had a place before.
@@ -74,7 +74,7 @@ These hold for every call that returns. A budget is rounded down, by less than a
 - That volume ends up near the target, in a surge, in batches and after a bad time too.
 - That each recalculation fits the share to all the right estimates and the right budget, and measures each pace over the right events and time.
 - Which keys and rates `rates()` lists.
-- That the hash keeps one identifier in so many, so that weights add up to about the true count.
+- That the hash spreads identifiers evenly over its range, so that weights add up to about the true count.
 
 Besides fixed cases, the tests compare the sampler's weights, estimates and rates with a plain model's, on generated streams that have surges, silences, late events, clocks that are set back and more keys than places.
 

@@ -10,9 +10,16 @@ pub type Salt = [u8; 16]
 
 const possible_draws: i128 = 1 << 64
 
+// Whether the identifier's hash is in the lowest one in `rate` of all hashes, which is what a
+// weight of `rate` stands for. This must share no code with `judge`.
+pub spec fn is_one_in(id: [u8], rate: Rate, salt: Salt) -> Bool {
+  siphash.siphash(salt, id) <= u64.max_value() / rate
+}
+
 // Returns the event's weight, or none if it's dropped.
 pub fn judge(id: [u8], rate: Rate, salt: Salt) -> Rate? {
   claim if result is some(weight) { weight == rate }
+  claim (result is not none) == is_one_in(id, rate, salt)
   claim if rate == 1 { result == 1 }
 
   if survives(siphash.siphash(salt, id), rate) { rate } else { none }

@@ -11,6 +11,21 @@ test "an identifier's draw is its SipHash-2-4" {
   expect judge("", 3, counting_salt) is none
 }
 
+fn weight_under_zeros(id: Str, rate: Rate) -> Rate? { judge(id, rate, [0; 16]) }
+
+test weight_under_zeros {
+  "trace-198", 71       => 71
+  "trace-198", 72       => none
+  "trace-45343", 73_932 => 73_932
+  "trace-45343", 73_933 => none
+}
+
+test "an identifier is kept at just the rates that its draw allows" (id: Text, salt: Salt) {
+  sparsest = Int(u64.max_value() / siphash.siphash(salt, id))
+  expect judge(id, sparsest, salt) == sparsest
+  expect judge(id, sparsest + 1, salt) is none
+}
+
 test survives {
   0xffff_ffff_ffff_ffff, 1 => true
   0x7fff_ffff_ffff_ffff, 2 => true

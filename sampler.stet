@@ -109,6 +109,7 @@ pub fn Sampler.sample(edit self, key: Str, id: [u8], now: MonotonicTime) -> Rate
   spec rate = before.rate(key)
   claim result == draws.judge(id, rate, old @settings.salt)
   claim if result is some(weight) { weight == rate }
+  claim (result is not none) == draws.is_one_in(id, rate, old @settings.salt)
   claim if rate == 1 { result == 1 }
 
   // It's counted once, under its own key, whether or not it's kept.

@@ -56,9 +56,8 @@ fn Pair.advance(edit self) {
 
 fn Pair.send(edit self, kind: Kind, id: Str, time: Duration) {
   @model.advance(time)
-  rate = @model.rate(@model.counter(kind.name))
-  weight = @events.sample(kind.name, id, at(time))
-  expect weight == rate or (weight is none and rate > 1)
+  weight = @model.weight(kind.name, id)
+  expect @events.sample(kind.name, id, at(time)) == weight
   @model.add(kind.name, time, weight is not none)
   @sent += 1
   if @model.recalculation.since.is_empty() { @expect_rates_in_order() }

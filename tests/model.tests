@@ -2,6 +2,7 @@
 // They must share no code, or one slip would change both.
 
 import sampler { Settings }
+import siphash
 
 // Budgets and shares are in fractions of an event, as fine as the sampler's, so they round alike.
 const one_event = 1 << 32
@@ -58,6 +59,12 @@ pub fn Model.estimate(self, counter: Counter) -> Int {
 }
 
 pub fn Model.rate(self, counter: Counter) -> Int { rate_for(max(@estimate(counter), 1), @share) }
+
+// An event is kept if its hash, as a fraction of the hashes' range, is under one in its rate.
+pub fn Model.weight(self, key: Str, id: Str) -> Int? {
+  rate = @rate(@counter(key))
+  if ((i128(siphash.siphash(@settings.salt, id)) * rate) >> 64) == 0 { rate } else { none }
+}
 
 fn Model.budget(self) -> Int {
   target = @settings.target
