@@ -1,13 +1,5 @@
 # Notes
 
-## Open questions about the spec
-- **Does "a rarer key is never thinned more" cover excess keys?** It can't while they share one rate and memory is bounded. Here they count together as one key, so a rare key in a busy overflow is thinned with the rest. While a flood of one-off keys lasts, a rare key that's new or has missed one interval seldom gets a place: under the default `max_keys`, 2 of 95 errors were kept. Reserving places for keys that the caller names would prevent that.
-- **Does it cover a key that leaves the overflow?** Here it doesn't. Its own count was never kept, so it starts from 0, as a new key does. If `hot` sent 50,000 events into the overflow and `b` sent 500 from a place, then at the recalculation `b` is thinned, while `hot` has a rate of 1 if a place is free. Starting it from the overflow's count would only turn the fault around, and thin every new rare key for an interval. Keeping too much is the safer mistake, since it's caught as a surge and paid back.
-- **What if the rare keys alone exceed the target?** Here the target wins, and they're thinned too.
-- **Should rare keys that fit the target pay for another key's surge?** Here they do, since a surge or an overshoot lowers the budget for all. With a target of 1,000, and 300 keys of 2 events each, only a third of their events were whole while another key surged. Sparing them would slow the paying back, and cost more volume in a surge.
-- **Is it right to stay under the target when traffic is a little over it?** Rates are whole, so a steady 1,400 events under a target of 1,000 keep about 700. Switching between rates of 1 and 2 would come nearer on average, but volume would swing from one interval to the next.
-- **Is a shortfall made up later, as an overshoot is?** Here it isn't, so that a quiet night can't pay for a flood in the morning.
-
 ## Rules that must always hold
 Here and below, "the last interval" and "the last two" skip empty ones, until the tenth in a row clears every count and place.
 

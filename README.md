@@ -43,13 +43,17 @@ A sampler is a plain value that uses no ports. To replay recorded events, pass a
 - **Estimates.** A key's estimate is its count in the last interval, or its count so far in this one if that's more.
 - **Shares.** Every key is offered the same share of the budget. One that needs less is kept whole, and the rest divide what it leaves. Rates are whole numbers, so the plan can miss the budget by up to a third, when traffic is only a little over it.
 - **Surges.** Once an interval has kept its budget and an eighth of the target more, rates are recalculated early from each key's pace, and again after every further eighth. A key's estimate rises to its own pace, or to that of any key that has had no more events in this interval, so a burst can thin a commoner key too. An interval with a surge, like a busy first one, typically keeps 1.5 to 2 times the target, but several times the target if many busy keys are new and arrive one after another.
-- **Overshoot.** What's kept beyond the target lowers the following budgets until it's paid back, up to nine targets' worth. Rare keys are thinned too if they don't fit in a lowered budget.
+- **Overshoot.** What's kept beyond the target lowers the following budgets until it's paid back, up to nine targets' worth.
 - **Falls.** A fall in traffic is noticed only when its interval ends, so the interval in which traffic drops sharply keeps well under the target.
 - **Silences.** Up to nine empty intervals in a row change no count, estimate or place, and "the last interval" or "the last two" always skips the empty ones. The tenth clears every count and place. Each pays back one target of overshoot, and the rates follow the budget that this leaves. It makes no difference whether `advance` is called meanwhile.
 - **Late events.** A time is late if it's before the start of the current interval, and a late event counts in the current interval. Late events in a row make a run, which any `sample` or `advance` that isn't late ends. An `advance` never adds to it.
 - **Going back.** Once a run has 100 events, a late `sample` or `advance` that's at least two intervals after the run's earliest time takes the sampler back. The current interval ends as an ordinary one, with its counts and overshoot carried over, and the new one is the interval on the original grid that holds that call's time. So the sampler recovers from a timestamp that's far ahead, or a clock that's set back.
 
 ## Limits
+- **The order of rates stops at the overflow.** A rare key in a busy overflow is thinned with the rest, and while a flood of one-off keys lasts, a rare key that's new, or that missed an interval in which others sent, seldom gets a place. A key that leaves the overflow starts as a new key does, so for an interval it can be thinned less than a rarer one.
+- **The target wins over rare keys.** They're thinned too if they alone exceed the budget. Another key's surge lowers the budget for all, as overshoot does, so even rare keys that fit the target can be thinned then.
+- **Rates are whole and steady, even when that leaves volume under the target.** A steady 1,400 events under a target of 1,000 keep about 700.
+- **No shortfall is saved up.** A quiet night doesn't pay for a flood in the morning.
 - **After a bad time, volume is low until the sampler goes back,** and rare keys may be thinned. That takes 100 events and two intervals, and starts again with each further bad time that isn't late.
 - **A long unbroken backlog of old events takes the sampler back too.** That costs extra volume, since each old interval gets a target of its own, and the return to the present counts as a silence.
 - **An interval with even one event isn't empty.** One stray event between two batches replaces the first batch's counts, so the second is met as a surge of new keys, and can keep several times the target. Use an interval that's no shorter than the time between batches.
