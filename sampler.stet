@@ -88,6 +88,7 @@ internal proof fn rare_key_is_kept_whole(events: Sampler, key: Str) {
 pub fn Sampler.new(settings: Settings, now: MonotonicTime) -> Sampler {
   claim result.settings == settings and result.kept() == 0 and result.overshoot() == 0
   claim every key: Text { result.estimate(key) == 0 and result.rate(key) == 1 }
+  claim result.interval_start == now and result.late_run.events == 0
 
   unspent = Ledger.new(settings.target)
   Sampler {
@@ -242,7 +243,8 @@ pub fn Sampler.advance(edit self, now: MonotonicTime) {
 
   // The new rates follow from the counts of the interval that had events.
   claim if has_new_counts {
-    every key: Text { @traffic.last_seen(key) == (old @traffic).seen(key) }
+    @traffic.overflow_estimate() == (old @traffic).overflow_seen()
+      and every key: Text { @traffic.last_seen(key) == (old @traffic).seen(key) }
   }
 
   claim if has_new_counts {
@@ -280,7 +282,7 @@ pub fn Sampler.advance(edit self, now: MonotonicTime) {
 
   // Up to nine empty intervals in a row change no count, estimate or place.
   claim if not had_events and silence <= 9 {
-    every key: Text {
+    @traffic.overflow_estimate() == (old @traffic).overflow_estimate() and every key: Text {
       @traffic.last_seen(key) == (old @traffic).last_seen(key)
         and @estimate(key) == (old self).estimate(key)
         and @traffic.has_place(key) == (old @traffic).has_place(key)
@@ -289,7 +291,8 @@ pub fn Sampler.advance(edit self, now: MonotonicTime) {
 
   // The tenth clears every count, and frees every place.
   claim if ended >= 1 and silence >= 10 {
-    every key: Text { @estimate(key) == 0 and not @traffic.has_place(key) }
+    @traffic.overflow_estimate() == 0
+      and every key: Text { @estimate(key) == 0 and not @traffic.has_place(key) }
   }
 
   // A first surge's pace is measured from the start of its interval.
