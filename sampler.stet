@@ -45,7 +45,7 @@ pub type Sampler {
   recalculated_at: MonotonicTime,
   kept_at_recalculation: Count = 0,
 }
-  claim @ledger.target == @settings.target and @traffic.max_keys == @settings.max_keys
+  claim @ledger.target == @settings.target and @traffic.pool.max_keys == @settings.max_keys
   claim @kept_at_recalculation <= @ledger.kept
   claim @interval_start <= @latest
   // Together, these keep a rare key whole at all times.

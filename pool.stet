@@ -1,0 +1,255 @@
+// Counts each key's events, and estimates from those counts how many it sends in an interval. A
+// pool has places for only so many keys, and the rest are counted together as its overflow.
+
+import ./paces { Projection }
+import ./shares { Count }
+
+// Events that arrive together have no pace to measure, so none is taken to last under 1/32 of an
+// interval. A steeper surge is caught by the recalculations that follow.
+const max_extrapolation = 32
+
+// `last` is how many events the last interval brought, and `seen` how many this one has. `recent`
+// counts those since the last recalculation, and `pace` is what a surge has projected, if anything.
+type Tally { last: Count = 0, seen: Count = 0, recent: Count = 0, pace: Count = 0 }
+  claim @seen > 0 or @pace == 0
+  claim @recent <= @seen
+
+fn Tally.add(edit self) {
+  @seen += 1
+  @recent += 1
+}
+
+// A key that outruns what was expected is thinned as it goes, without waiting for a recalculation.
+fn Tally.estimate(self) -> Count { max(max(@last, @pace), @seen) }
+
+// What a whole interval would bring at the pace of `events` in `window`, up to 32 times as many.
+spec fn pace(events: Int, window: Duration, interval: Duration) -> Int {
+  if window.micros() * 32 <= max(interval.micros(), 0) { return events * 32 }
+  events * interval.micros() / window.micros()
+}
+
+// The key's own pace: what the last `window` projects, unless it already has a higher one.
+spec fn Tally.own_pace(self, window: Duration, interval: Duration, rare_limit: Int) -> Int {
+  if @seen > rare_limit { max(@pace, pace(@recent, window, interval)) } else { @pace }
+}
+
+fn Tally.project(self, window: Duration, interval: Duration, rare_limit: Count) -> Projection {
+  claim result.count == @seen and result.pace == @own_pace(window, interval, rare_limit)
+
+  at_pace = if window > 0s and interval / window < max_extrapolation {
+    Int(i128(@recent) * interval.micros() / window.micros())
+  } else {
+    @recent * max_extrapolation
+  }
+
+  Projection { count: @seen, pace: if @seen > rare_limit { max(@pace, at_pace) } else { @pace } }
+}
+
+// The last interval's counts are apart from the places, so that a key which never comes back
+// doesn't hold a place for an interval. Here "the last interval" always skips any empty ones.
+pub type Pool {
+  pub readonly max_keys: Count,
+  current: Map<Text, Tally> = Map(),
+  previous: Map<Text, Count> = Map(),
+  overflow: Tally = Tally {},
+}
+  claim @current.size <= @max_keys and @previous.size <= @max_keys
+  claim every _, count in @previous { count > 0 }
+  claim every key, tally in @current { tally.last == (@previous.get(key) else 0) }
+
+pub fn Pool.new(max_keys: Count) -> Pool { Pool { max_keys } }
+
+pub fn Pool.is_overflow(self, key: Str) -> Bool {
+  claim result == (@places_taken() == @max_keys and not @has_place(key))
+
+  @current.size >= @max_keys and not @current.has(key)
+}
+
+pub fn Pool.overflow_estimate(self) -> Count { @overflow.estimate() }
+
+pub fn Pool.estimate(self, key: Str) -> Count {
+  if @current.get(key) is some(tally) { return tally.estimate() }
+  if @is_overflow(key) { return @overflow_estimate() }
+  @previous.get(key) else 0
+}
+
+// The keys that have an estimate of their own.
+pub fn Pool.keys(self) -> List<Text> {
+  awaited = @previous.keys().filter(key => not @current.has(key) and not @is_overflow(key))
+  @current.keys() + awaited
+}
+
+// The events that have been counted in this interval under the key's own name.
+pub spec fn Pool.seen(self, key: Str) -> Int { @current.get(key)?.seen else 0 }
+
+// The same, for the last interval.
+pub spec fn Pool.last_seen(self, key: Str) -> Int { @previous.get(key) else 0 }
+
+pub spec fn Pool.overflow_seen(self) -> Int { @overflow.seen }
+
+// This interval's count for the key, or for the whole overflow if the key is in it.
+pub spec fn Pool.count(self, key: Str) -> Int {
+  if @is_overflow(key) { @overflow_seen() } else { @seen(key) }
+}
+
+// The same, for the last interval.
+pub spec fn Pool.last_count(self, key: Str) -> Int {
+  if @is_overflow(key) { @overflow.last } else { @last_seen(key) }
+}
+
+// The part of this interval's count that has come since the last recalculation.
+pub spec fn Pool.recent(self, key: Str) -> Int {
+  if @is_overflow(key) { @overflow.recent } else { @current.get(key)?.recent else 0 }
+}
+
+// What the key's estimate would be after an early recalculation, going by its own pace.
+pub spec fn Pool.projection(
+  self,
+  key: Str,
+  window: Duration,
+  interval: Duration,
+  rare_limit: Int,
+) -> Int {
+  if @count(key) <= rare_limit { return @estimate(key) }
+  max(@estimate(key), pace(@recent(key), window, interval))
+}
+
+// Whether some key that has had at most `count` events has `estimate` as its own pace. The overflow
+// counts as a key.
+pub spec fn Pool.is_pace_within(
+  self,
+  count: Int,
+  estimate: Int,
+  window: Duration,
+  interval: Duration,
+  rare_limit: Int,
+) -> Bool {
+  (@overflow.seen <= count and @overflow.own_pace(window, interval, rare_limit) == estimate)
+    or any _, tally in @current {
+      tally.seen <= count and tally.own_pace(window, interval, rare_limit) == estimate
+    }
+}
+
+// The larger of the key's count and the last interval's. Unlike an estimate, it's never projected.
+pub spec fn Pool.need(self, key: Str) -> Int { max(@count(key), @last_count(key)) }
+
+pub spec fn Pool.has_place(self, key: Str) -> Bool { @current.has(key) }
+
+pub fn Pool.places_taken(self) -> Size { @current.size }
+
+// How many keys had a place and events in the last interval.
+pub spec fn Pool.last_places(self) -> Int { @previous.size }
+
+// Whether only keys with more than `rare_limit` events have been given a pace.
+pub spec fn Pool.spares_rare_keys(self, rare_limit: Int) -> Bool {
+  (@overflow.seen > rare_limit or @overflow.pace == 0)
+    and every _, tally in @current { tally.seen > rare_limit or tally.pace == 0 }
+}
+
+pub fn Pool.add(edit self, key: Str) {
+  claim if not (old self).is_overflow(key) { @seen(key) == (old self).seen(key) + 1 }
+  claim every other: Text { other == key or @seen(other) == (old self).seen(other) }
+  claim @overflow_seen() == (old self).overflow_seen() + Int((old self).is_overflow(key))
+  claim @recent(key) == (old self).recent(key) + 1
+  claim @need(key) == max((old self).need(key), (old self).count(key) + 1)
+
+  // The key takes a place if one is free, and brings its estimate with it.
+  claim @has_place(key) == not (old self).is_overflow(key)
+  claim @estimate(key) == max((old self).estimate(key), @count(key))
+  claim every other: Text {
+    other == key or @has_place(other) == (old self).has_place(other)
+  }
+
+  claim @places_taken() >= (old self).places_taken() and @last_places() == (old self).last_places()
+  claim every rare_limit: Int {
+    if (old self).spares_rare_keys(rare_limit) { @spares_rare_keys(rare_limit) }
+  }
+
+  if edit @current.get(key) is some(tally) {
+    tally.add()
+  } else if @is_overflow(key) {
+    @overflow.add()
+  } else {
+    @current[key] = Tally { last: @previous.get(key) else 0, seen: 1, recent: 1 }
+  }
+}
+
+// The count and the own pace of each key that has a place, and of the overflow.
+pub fn Pool.projections(
+  self,
+  window: Duration,
+  interval: Duration,
+  rare_limit: Count,
+) -> List<Projection> {
+  var projections = @current.map((_, tally) => tally.project(window, interval, rare_limit))
+  projections.push(@overflow.project(window, interval, rare_limit))
+  projections
+}
+
+// Gives each key the pace that goes with its count, and starts to measure the next.
+pub fn Pool.set_paces(edit self, pace_by_count: Map<Count, Count>) {
+  for _, edit tally in @current {
+    tally = Tally { ..tally, recent: 0, pace: pace_by_count[tally.seen] }
+  }
+
+  @overflow = Tally { ..@overflow, recent: 0, pace: pace_by_count[@overflow.seen] }
+}
+
+// What competes for the budget in a surge.
+pub fn Pool.estimates(self) -> List<Count> {
+  @with_overflow(@current.map((_, tally) => tally.estimate()))
+}
+
+// What competes for the budget when an interval begins.
+pub fn Pool.forecast(self) -> List<Count> { @with_overflow(@previous.values()) }
+
+// Whether this interval has had any event, kept or not.
+pub fn Pool.has_events(self) -> Bool {
+  claim result == (@overflow_seen() > 0 or any key: Text { @seen(key) > 0 })
+
+  @overflow.seen > 0 or @current.any((_, tally) => tally.seen > 0)
+}
+
+// Makes this interval's counts the last interval's.
+pub fn Pool.roll_over(edit self) {
+  claim max(@places_taken(), @last_places()) <= (old self).places_taken()
+  claim every rare_limit: Int { @spares_rare_keys(rare_limit) }
+  claim every key: Text { @seen(key) == 0 and @recent(key) == 0 }
+  claim every key: Text { @is_overflow(key) or @estimate(key) == (old self).seen(key) }
+  claim every key: Text { @last_seen(key) == (old self).seen(key) }
+  claim every key: Text { @need(key) == @estimate(key) }
+  claim @overflow_estimate() == (old self).overflow_seen() and @overflow_seen() == 0
+  claim every key: Text {
+    @has_place(key) == ((old self).seen(key) > 0 and (old self).last_seen(key) > 0)
+  }
+
+  @current.retain((_, tally) => tally.seen > 0)
+  var counts = Map<Text, Count>()
+  for key, edit tally in @current {
+    invariant every other: Text {
+      counts.has(other) == (@current.has(other) and not _rest.has(other))
+    }
+
+    invariant every other, count in counts {
+      count == (old self).seen(other) and @current.get(other) == Tally { last: count }
+    }
+
+    counts[key] = tally.seen
+    tally = Tally { last: tally.seen }
+  }
+
+  prove every key: Text { (counts.get(key) else 0) == (old self).seen(key) }
+  prove every key, tally in @current { tally.seen == 0 and counts.get(key) == tally.last }
+
+  // A key that came in two intervals running keeps its place, so a flood of one-off keys can't push
+  // it into the overflow.
+  @current.retain((key, _) => @previous.has(key))
+  @previous = counts
+  @overflow = Tally { last: @overflow.seen }
+}
+
+// The overflow competes for the budget as one more key.
+fn Pool.with_overflow(self, take counts: List<Count>) -> List<Count> {
+  if @overflow_estimate() > 0 { counts.push(@overflow_estimate()) }
+  counts
+}
