@@ -7,6 +7,7 @@
 pub module
 
 import ./draws
+import ./groups
 import ./lateness { LateRun }
 import ./ledger { Ledger }
 import ./shares { Volume }
@@ -16,6 +17,7 @@ import ./traffic { Traffic }
 pub type Rate = draws.Rate
 
 pub type Count = shares.Count
+pub type Group = groups.Group
 pub type Target = ledger.Target
 pub type Interval = Duration where it > 0s
 
@@ -30,6 +32,9 @@ pub data Settings {
   // Samplers with the same salt keep the same identifiers. If outsiders choose the identifiers, use
   // a secret one, or they can pick some that are always kept, or never.
   salt: [u8; 16] = [0; 16],
+
+  // A key belongs to the first of these that it matches, and is ungrouped if there's none.
+  groups: List<Group> = [],
 }
 
 // No rate is stored. Each follows from its key's estimate and the one share, so the rates can't get
@@ -178,6 +183,9 @@ pub fn Sampler.rate(self, key: Str) -> Rate {
 // How many events the key is thought to send in an interval, which is what its rate follows from.
 // For a key in the overflow, it's the whole overflow's.
 pub fn Sampler.estimate(self, key: Str) -> Count { @traffic.estimate(key) }
+
+// The position of the key's group in the settings, or none if the key is ungrouped.
+pub fn Sampler.group_of(self, key: Str) -> Size? { groups.find(@settings.groups, key) }
 
 // Whether the key would be judged at the overflow rate, because other keys have taken every place.
 pub fn Sampler.is_overflow(self, key: Str) -> Bool {
