@@ -67,6 +67,9 @@ pub fn Pool.is_overflow(self, key: Str) -> Bool {
 
 pub fn Pool.overflow_estimate(self) -> Count { @overflow.estimate() }
 
+// Whether the overflow has had events, in this interval or the last.
+pub fn Pool.is_overflow_in_use(self) -> Bool { @overflow.seen > 0 or @overflow.last > 0 }
+
 pub fn Pool.estimate(self, key: Str) -> Count {
   if @current.get(key) is some(tally) { return tally.estimate() }
   if @is_overflow(key) { return @overflow_estimate() }

@@ -26,7 +26,8 @@ pub data Settings {
   target: Target,
   interval: Interval,
 
-  // How many keys get a rate of their own in one interval. The rest share the overflow rate.
+  // How many ungrouped keys get a rate of their own in one interval. The rest share the overflow
+  // rate.
   max_keys: Count = 500,
 
   // Samplers with the same salt keep the same identifiers. If outsiders choose the identifiers, use
@@ -34,6 +35,7 @@ pub data Settings {
   salt: [u8; 16] = [0; 16],
 
   // A key belongs to the first of these that it matches, and is ungrouped if there's none.
+  // Their places come on top of `max_keys`.
   groups: List<Group> = [],
 }
 
@@ -50,7 +52,8 @@ pub type Sampler {
   recalculated_at: MonotonicTime,
   kept_at_recalculation: Count = 0,
 }
-  claim @ledger.target == @settings.target and @traffic.pool.max_keys == @settings.max_keys
+  claim @ledger.target == @settings.target and @traffic.groups == @settings.groups
+  claim @traffic.ungrouped().max_keys == @settings.max_keys
   claim @kept_at_recalculation <= @ledger.kept
   claim @interval_start <= @latest
   // Together, these keep a rare key whole at all times.
@@ -80,7 +83,7 @@ internal proof fn rare_key_is_kept_whole(events: Sampler, key: Str) {
 
   target = events.settings.target
   need = events.traffic.need(key)
-  keys = events.traffic.places_taken() + 1
+  keys = events.traffic.current_sharers()
   budget = events.ledger.budget_after(events.kept_at_recalculation)
   prove budget <= target * shares.one_event
   shares.split_shrinks(budget, target * shares.one_event, events.traffic.sharers(), keys)
@@ -99,7 +102,7 @@ pub fn Sampler.new(settings: Settings, now: MonotonicTime) -> Sampler {
   Sampler {
     settings,
     ledger: unspent,
-    traffic: Traffic.new(settings.max_keys),
+    traffic: Traffic.new(settings.groups, settings.max_keys),
     share: shares.fit_share([], unspent.budget()),
     interval_start: now,
     latest: now,
@@ -125,7 +128,11 @@ pub fn Sampler.sample(edit self, key: Str, id: [u8], now: MonotonicTime) -> Rate
   }
 
   claim @traffic.has_events() and @traffic.empty_intervals == before.traffic.empty_intervals
-  claim @traffic.overflow_seen() == before.traffic.overflow_seen() + Int(before.is_overflow(key))
+  claim every position, pool in @traffic.pools {
+    is_sent_here = position == @traffic.position(key) and before.is_overflow(key)
+    pool.overflow_seen() == before.traffic.pools[position].overflow_seen() + Int(is_sent_here)
+  }
+
   claim @traffic.need(key) == max(before.traffic.need(key), before.traffic.count(key) + 1)
 
   // Its key takes a place if one is free, and no other key gains or loses one.
@@ -181,27 +188,43 @@ pub fn Sampler.rate(self, key: Str) -> Rate {
 }
 
 // How many events the key is thought to send in an interval, which is what its rate follows from.
-// For a key in the overflow, it's the whole overflow's.
+// For a key in an overflow, it's that whole overflow's.
 pub fn Sampler.estimate(self, key: Str) -> Count { @traffic.estimate(key) }
 
 // The position of the key's group in the settings, or none if the key is ungrouped.
 pub fn Sampler.group_of(self, key: Str) -> Size? { groups.find(@settings.groups, key) }
 
-// Whether the key would be judged at the overflow rate, because other keys have taken every place.
+// Whether the key would be judged at the rate of its group's overflow, because other keys have
+// taken all of that group's places. The same goes for the ungrouped keys.
 pub fn Sampler.is_overflow(self, key: Str) -> Bool {
-  claim result == (@traffic.places_taken() == @settings.max_keys and not @traffic.has_place(key))
-  claim if result { @rate(key) == @overflow_rate() }
+  spec group = @group_of(key)
+  spec places = if group is some(position) {
+    @settings.groups[position].places
+  } else {
+    @settings.max_keys
+  }
+
+  spec pool = @traffic.pools[group else @settings.groups.size]
+  claim pool.places_taken() <= places
+  claim every other: Text {
+    if pool.has_place(other) { @group_of(other) == group }
+  }
+
+  claim result == (pool.places_taken() == places and not pool.has_place(key))
+  claim if result { @rate(key) == @rate_at(pool.overflow_estimate()) }
+  claim if result and group is none { @rate(key) == @overflow_rate() }
 
   @traffic.is_overflow(key)
 }
 
-pub fn Sampler.overflow_rate(self) -> Rate { @rate_at(@traffic.overflow_estimate()) }
+// The rate of the ungrouped keys' overflow.
+pub fn Sampler.overflow_rate(self) -> Rate { @rate_at(@traffic.ungrouped().overflow_estimate()) }
 
 // A key that's being judged has at least that one event. If a new key counted as none, a flood of
 // new keys would all be kept, however small the share.
 fn Sampler.rate_at(self, estimate: Count) -> Rate { shares.rate_for(max(estimate, 1), @share) }
 
-// The rate in force for each recent key that isn't in the overflow.
+// The rate in force for each recent key that isn't in an overflow.
 pub fn Sampler.rates(self) -> Map<Text, Rate> { Map.of(@traffic.keys(), key => (key, @rate(key))) }
 
 // How many events have been kept in the current interval.
@@ -226,7 +249,7 @@ pub fn Sampler.advance(edit self, now: MonotonicTime) {
   spec had_events = (old @traffic).has_events()
   spec silence = if had_events { ended - 1 } else { (old @traffic).empty_intervals + ended }
   spec has_new_counts = ended >= 1 and had_events and silence <= 9
-  spec keys = if had_events { (old @traffic).places_taken() + 1 } else { (old @traffic).sharers() }
+  spec keys = if had_events { (old @traffic).current_sharers() } else { (old @traffic).sharers() }
   spec target = (old @settings).target
   spec unpaid = (old self).overshoot() + (old self).kept() - target
 
@@ -251,7 +274,7 @@ pub fn Sampler.advance(edit self, now: MonotonicTime) {
 
   // The new rates follow from the counts of the interval that had events.
   claim if has_new_counts {
-    @traffic.overflow_estimate() == (old @traffic).overflow_seen()
+    @traffic.has_last_overflows_of(old @traffic)
       and every key: Text { @traffic.last_seen(key) == (old @traffic).seen(key) }
   }
 
@@ -263,13 +286,13 @@ pub fn Sampler.advance(edit self, now: MonotonicTime) {
 
   claim if has_new_counts {
     every key: Text {
-      if @is_overflow(key) { @estimate(key) == (old @traffic).overflow_seen() }
+      if @is_overflow(key) { @estimate(key) == (old @traffic).pool(key).overflow_seen() }
     }
   }
 
   claim if ended >= 1 { @has_rates_in_order() }
 
-  // Keys outside the overflow are in the order of what they sent under their own names.
+  // Keys outside the overflows are in the order of what they sent under their own names.
   claim if ended >= 1 and had_events {
     every rarer: Text {
       every commoner: Text {
@@ -290,7 +313,7 @@ pub fn Sampler.advance(edit self, now: MonotonicTime) {
 
   // Up to nine empty intervals in a row change no count, estimate or place.
   claim if not had_events and silence <= 9 {
-    @traffic.overflow_estimate() == (old @traffic).overflow_estimate() and every key: Text {
+    identical(@traffic.pools, (old @traffic).pools) and every key: Text {
       @traffic.last_seen(key) == (old @traffic).last_seen(key)
         and @estimate(key) == (old self).estimate(key)
         and @traffic.has_place(key) == (old @traffic).has_place(key)
@@ -299,7 +322,7 @@ pub fn Sampler.advance(edit self, now: MonotonicTime) {
 
   // The tenth clears every count, and frees every place.
   claim if ended >= 1 and silence >= 10 {
-    @traffic.overflow_estimate() == 0
+    (every pool in @traffic.pools { pool.overflow_estimate() == 0 })
       and every key: Text { @estimate(key) == 0 and not @traffic.has_place(key) }
   }
 

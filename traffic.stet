@@ -1,5 +1,6 @@
 // Holds the counts of all keys, and takes them through surges, intervals and silences.
 
+import ./groups { Group }
 import ./paces
 import ./pool { Pool }
 import ./shares { Count }
@@ -9,33 +10,59 @@ import ./shares { Count }
 const max_empty_intervals = 9
 
 pub type Traffic {
-  pub readonly pool: Pool,
+  pub readonly groups: List<Group>,
+
+  // A pool for each group, in order, and a last for the ungrouped keys.
+  pub readonly pools: List<Pool>,
 
   // How many intervals in a row have ended with no events.
   pub readonly empty_intervals: Count = 0,
 }
+  claim @pools.size == @groups.size + 1
+  claim every position, group in @groups { @pools[position].max_keys == group.places }
 
-pub fn Traffic.new(max_keys: Count) -> Traffic { Traffic { pool: Pool.new(max_keys) } }
+  // No place is ever lent.
+  claim every position, pool in @pools {
+    every key: Text {
+      if pool.has_place(key) { pool_position(@groups, key) == position }
+    }
+  }
 
-pub fn Traffic.is_overflow(self, key: Str) -> Bool { @pool.is_overflow(key) }
+fn pool_position(key_groups: [Group], key: Str) -> Size {
+  groups.find(key_groups, key) else key_groups.size
+}
 
-pub fn Traffic.overflow_estimate(self) -> Count { @pool.overflow_estimate() }
+pub fn Traffic.new(key_groups: [Group], max_keys: Count) -> Traffic {
+  var pools = key_groups.map(group => Pool.new(group.places))
+  pools.push(Pool.new(max_keys))
+  Traffic { groups: key_groups, pools }
+}
 
-pub fn Traffic.estimate(self, key: Str) -> Count { @pool.estimate(key) }
+pub fn Traffic.position(self, key: Str) -> Size { pool_position(@groups, key) }
+
+pub fn Traffic.pool(self, key: Str) -> read Pool {
+  from self
+
+  @pools[@position(key)]
+}
+
+pub fn Traffic.ungrouped(self) -> read Pool { @pools[@groups.size] }
+
+pub fn Traffic.is_overflow(self, key: Str) -> Bool { @pool(key).is_overflow(key) }
+
+pub fn Traffic.estimate(self, key: Str) -> Count { @pool(key).estimate(key) }
 
 // The keys that have an estimate of their own.
-pub fn Traffic.keys(self) -> List<Text> { @pool.keys() }
+pub fn Traffic.keys(self) -> List<Text> { @pools.flat_map(pool => pool.keys()) }
 
 // These are what the key's pool says of it.
-pub spec fn Traffic.seen(self, key: Str) -> Int { @pool.seen(key) }
-pub spec fn Traffic.last_seen(self, key: Str) -> Int { @pool.last_seen(key) }
-pub spec fn Traffic.count(self, key: Str) -> Int { @pool.count(key) }
-pub spec fn Traffic.last_count(self, key: Str) -> Int { @pool.last_count(key) }
-pub spec fn Traffic.recent(self, key: Str) -> Int { @pool.recent(key) }
-pub spec fn Traffic.need(self, key: Str) -> Int { @pool.need(key) }
-pub spec fn Traffic.has_place(self, key: Str) -> Bool { @pool.has_place(key) }
-
-pub spec fn Traffic.overflow_seen(self) -> Int { @pool.overflow_seen() }
+pub spec fn Traffic.seen(self, key: Str) -> Int { @pool(key).seen(key) }
+pub spec fn Traffic.last_seen(self, key: Str) -> Int { @pool(key).last_seen(key) }
+pub spec fn Traffic.count(self, key: Str) -> Int { @pool(key).count(key) }
+pub spec fn Traffic.last_count(self, key: Str) -> Int { @pool(key).last_count(key) }
+pub spec fn Traffic.recent(self, key: Str) -> Int { @pool(key).recent(key) }
+pub spec fn Traffic.need(self, key: Str) -> Int { @pool(key).need(key) }
+pub spec fn Traffic.has_place(self, key: Str) -> Bool { @pool(key).has_place(key) }
 
 // Whether `key` has had no more events than `other`, both in this interval and in the last.
 pub spec fn Traffic.is_no_commoner(self, key: Str, other: Str) -> Bool {
@@ -50,11 +77,11 @@ pub spec fn Traffic.projection(
   interval: Duration,
   target: Count,
 ) -> Int {
-  @pool.projection(key, window, interval, target / (@places_taken() + 1))
+  @pool(key).projection(key, window, interval, target / @current_sharers())
 }
 
-// Whether some key that has had at most `count` events has `estimate` as its own pace. The overflow
-// counts as a key.
+// Whether some key that has had at most `count` events has `estimate` as its own pace. Each
+// overflow counts as a key.
 pub spec fn Traffic.is_pace_within(
   self,
   count: Int,
@@ -63,17 +90,31 @@ pub spec fn Traffic.is_pace_within(
   interval: Duration,
   target: Count,
 ) -> Bool {
-  @pool.is_pace_within(count, estimate, window, interval, target / (@places_taken() + 1))
+  rare_limit = target / @current_sharers()
+  any pool in @pools {
+    pool.is_pace_within(count, estimate, window, interval, rare_limit)
+  }
 }
 
-pub fn Traffic.places_taken(self) -> Count { @pool.places_taken() }
+// How many ways a surge splits the target: this interval's places, and the overflows.
+pub fn Traffic.current_sharers(self) -> Count {
+  @pools.sum(pool => pool.places_taken()) + @sharing_overflows()
+}
 
-// How many ways a budget is split: the places of this interval or the last, and the overflow.
-pub spec fn Traffic.sharers(self) -> Int { max(@places_taken(), @pool.last_places()) + 1 }
+// How many ways a budget is split: the places of this interval or the last, and the overflows.
+pub spec fn Traffic.sharers(self) -> Int {
+  max(@current_sharers(), @pools.sum(pool => pool.last_places()) + @sharing_overflows())
+}
+
+// The ungrouped overflow always counts. A group's counts only while it's in use, so that a group
+// which gets no keys changes nothing.
+fn Traffic.sharing_overflows(self) -> Count {
+  @pools[..@groups.size].count(pool => pool.is_overflow_in_use()) + 1
+}
 
 // Whether only keys with more than an even split of `target` have been given a pace.
 pub spec fn Traffic.spares_rare_keys(self, target: Int) -> Bool {
-  @pool.spares_rare_keys(target / (@places_taken() + 1))
+  every pool in @pools { pool.spares_rare_keys(target / @current_sharers()) }
 }
 
 pub fn Traffic.add(edit self, key: Str) {
@@ -82,7 +123,8 @@ pub fn Traffic.add(edit self, key: Str) {
     if (old self).spares_rare_keys(target) { @spares_rare_keys(target) }
   }
 
-  @pool.add(key)
+  position = @position(key)
+  @pools[position].add(key)
 }
 
 // Raises the estimates of keys that sped up in the last `window`, and of those that have had as
@@ -115,14 +157,25 @@ pub fn Traffic.project(
   claim every key: Text { @seen(key) == (old self).seen(key) }
   claim every key: Text { @need(key) == (old self).need(key) }
   claim every key: Text { @has_place(key) == (old self).has_place(key) }
-  claim @overflow_seen() == (old self).overflow_seen()
+  claim every position, pool in @pools {
+    pool.overflow_seen() == (old @pools)[position].overflow_seen()
+  }
+
   claim if (old self).spares_rare_keys(target) { @spares_rare_keys(target) }
   claim result.size <= @sharers() and @sharers() == (old self).sharers()
 
-  even_split = target / (@places_taken() + 1)
-  highest = paces.highest_by_count(@pool.projections(window, interval, even_split))
-  @pool.set_paces(highest)
-  @pool.estimates()
+  even_split = target / @current_sharers()
+  projections = @pools.flat_map(pool => pool.projections(window, interval, even_split))
+  highest = paces.highest_by_count(projections)
+  for edit pool in @pools { pool.set_paces(highest) }
+  @pools.flat_map(pool => pool.estimates())
+}
+
+// Whether each overflow's estimate is just what it had counted in `ended`.
+pub spec fn Traffic.has_last_overflows_of(self, ended: Traffic) -> Bool {
+  @pools.size == ended.pools.size and every position, pool in @pools {
+    pool.overflow_estimate() == ended.pools[position].overflow_seen()
+  }
 }
 
 // Closes the current interval, and any empty ones that followed it. Returns the counts that are the
@@ -134,15 +187,16 @@ pub fn Traffic.end_intervals(edit self, intervals: Count) -> List<Count> {
   claim @empty_intervals
     == if had_events { intervals - 1 } else { old @empty_intervals + intervals }
   claim result.size <= @sharers()
-  claim @sharers() <= if had_events { (old self).places_taken() + 1 } else { (old self).sharers() }
+  claim @sharers() <= if had_events { (old self).current_sharers() } else { (old self).sharers() }
   claim every target: Int { @spares_rare_keys(target) }
   claim not @has_events()
   claim every key: Text { @need(key) == @estimate(key) and @recent(key) == 0 }
 
   claim if @empty_intervals >= 10 {
-    @overflow_estimate() == 0 and every key: Text { @last_seen(key) == 0 and not @has_place(key) }
+    (every pool in @pools { pool.overflow_estimate() == 0 })
+      and every key: Text { @last_seen(key) == 0 and not @has_place(key) }
   } else if had_events {
-    @overflow_estimate() == (old self).overflow_seen() and every key: Text {
+    @has_last_overflows_of(old self) and every key: Text {
       @last_seen(key) == (old self).seen(key)
         and @has_place(key) == ((old self).seen(key) > 0 and (old self).last_seen(key) > 0)
     }
@@ -151,15 +205,18 @@ pub fn Traffic.end_intervals(edit self, intervals: Count) -> List<Count> {
   }
 
   if @has_events() {
-    @pool.roll_over()
+    for edit pool in @pools { pool.roll_over() }
     @empty_intervals = intervals - 1
   } else {
     @empty_intervals += intervals
   }
 
-  if @empty_intervals > max_empty_intervals { @pool = Pool.new(@pool.max_keys) }
-  @pool.forecast()
+  if @empty_intervals > max_empty_intervals {
+    for edit pool in @pools { pool = Pool.new(pool.max_keys) }
+  }
+
+  @pools.flat_map(pool => pool.forecast())
 }
 
-// Whether this interval has had any event, kept or not.
-pub fn Traffic.has_events(self) -> Bool { @pool.has_events() }
+// Whether this interval has had any event, kept or not, in any group.
+pub fn Traffic.has_events(self) -> Bool { @pools.any(pool => pool.has_events()) }

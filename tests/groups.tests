@@ -37,3 +37,118 @@ test "keys are matched by their bytes, and not by how they look" {
   events = new_sampler(100, 500, [Group { suffix: "\u{e9}", places: 1 }])
   expect events.group_of("caf\u{e9}") == 0 and events.group_of("cafe\u{301}") is none
 }
+
+const errors = Group { suffix: " 500", places: 1 }
+const e_keys = Group { prefix: "e", places: 1 }
+const u_keys = Group { prefix: "u", places: 0 }
+
+// A sampler whose identifiers are numbered in the order that they're sent.
+type Stream { events: Sampler, sent: Int = 0 }
+
+fn Stream.new(target: Int, max_keys: Int, groups: List<Group>) -> Stream {
+  Stream { events: new_sampler(target, max_keys, groups) }
+}
+
+// Sends each key its number of events, one key after another, and returns the weights.
+fn Stream.send(edit self, time: Duration, load: [(Str, Int)]) -> List<Int> {
+  var weights = List<Int>()
+  for (key, count) in load {
+    for _ in 0..count {
+      if @events.sample(key, "trace-{@sent}", at(time)) is some(weight) { weights.push(weight) }
+      @sent += 1
+    }
+  }
+
+  weights
+}
+
+// The key's estimate and its rate.
+fn Stream.standing(self, key: Str) -> (Int, Int) { (@events.estimate(key), @events.rate(key)) }
+
+fn after_flood(groups: List<Group>) -> Stream {
+  var stream = Stream.new(100, 2, groups)
+  for n in 0..1000 { _ = stream.send(10ms * n, [("u{n}", 1)]) }
+  stream
+}
+
+test "a group's place keeps a new error whole through a flood of other keys" {
+  var stream = after_flood([errors])
+  expect stream.send(9990ms, [("GET /cart 500", 3)]) == [1, 1, 1]
+  expect stream.events.is_overflow("GET /pay 500") and stream.standing("GET /pay 500") == (0, 1)
+  expect stream.events.overflow_rate() == 29
+}
+
+test "without the group, that error is lost" {
+  var stream = after_flood([])
+  expect stream.send(9990ms, [("GET /cart 500", 3)]).is_empty()
+}
+
+test "each group has its own places and overflow, and lends nothing" {
+  var stream = Stream.new(1000, 1, [Group { prefix: "e", places: 2 }, u_keys])
+  _ = stream.send(0s, [("a", 1), ("b", 2), ("e1", 3), ("u1", 4), ("u2", 5)])
+  expect stream.events.is_overflow("b") and stream.events.estimate("b") == 2
+  expect stream.events.is_overflow("u3") and stream.events.estimate("u3") == 9
+  expect not stream.events.is_overflow("e2") and stream.events.estimate("e2") == 0
+  expect stream.events.rates().keys().sorted() == ["a", "e1"]
+
+  stream.events.advance(at(10s))
+  expect stream.events.estimate("u3") == 9
+}
+
+test "all groups share one budget, and a long silence clears them together" {
+  var stream = Stream.new(100, 1, [e_keys, u_keys])
+  _ = stream.send(0s, [("e1", 10), ("a", 300), ("b", 600), ("u1", 900)])
+  stream.events.advance(at(100s))
+  expect ["e1", "a", "u1"].map(key => stream.events.rate(key)) == [1, 10, 30]
+  expect stream.events.overflow_rate() == 20
+
+  stream.events.advance(at(110s))
+  expect stream.standing(each("e1", "a", "b", "u1")) == (0, 1)
+}
+
+fn with_regular_key() -> Stream {
+  var stream = Stream.new(100, 500, [e_keys])
+  for time in [0s, 10s] { _ = stream.send(time, [("e1", 1)]) }
+  stream
+}
+
+test "a group keeps its counts and places through an empty interval" {
+  var stream = with_regular_key()
+  stream.events.advance(at(30s))
+  expect stream.events.estimate("e1") == 1 and stream.events.is_overflow("e2")
+}
+
+test "it loses them in an interval in which only other keys send" {
+  var stream = with_regular_key()
+  _ = stream.send(20s, [("a", 1)])
+  stream.events.advance(at(30s))
+  expect stream.events.estimate("e1") == 0 and not stream.events.is_overflow("e2")
+}
+
+test "a surge matches paces across groups" {
+  var stream = Stream.new(80, 500, [e_keys])
+  _ = stream.send(5s, [("a", 50), ("b", 41), ("e1", 28)])
+  expect stream.standing(each("a", "b", "e1")) == (544, 49)
+}
+
+test "an even split leaves out a group's overflow that has had no events" {
+  var stream = Stream.new(80, 500, [u_keys])
+  _ = stream.send(5s, [("a", 1), ("b", 25), ("a", 65)])
+  expect stream.standing("b") == (25, 2) and stream.standing("a") == (132, 6)
+}
+
+test "it counts one that has had an event" {
+  var stream = Stream.new(80, 500, [u_keys])
+  _ = stream.send(5s, [("u1", 1), ("b", 25), ("a", 65)])
+  expect stream.standing("b") == (50, 3) and stream.standing("a") == (130, 7)
+  expect stream.standing("u1") == (1, 1)
+}
+
+test "going back ends the interval for a group too" {
+  var stream = Stream.new(1000, 500, [e_keys])
+  stream.events.advance(at(1000s))
+  _ = stream.send(5s, [("e1", 60), ("e2", 40)])
+  _ = stream.send(25s, [("e1", 1)])
+  expect stream.events.estimate("e1") == 60
+  expect stream.events.is_overflow("e2") and stream.events.estimate("e2") == 40
+}
