@@ -52,7 +52,11 @@ pub type Pool {
   current: Map<Text, Tally> = Map(),
   previous: Map<Text, Count> = Map(),
   overflow: Tally = Tally {},
+
+  // How many of this interval's events have been kept.
+  pub readonly kept: Count = 0,
 }
+  claim @kept <= @current.values().sum(tally => tally.seen) + @overflow.seen
   claim @current.size <= @max_keys and @previous.size <= @max_keys
   claim every _, count in @previous { count > 0 }
   claim every key, tally in @current { tally.last == (@previous.get(key) else 0) }
@@ -88,7 +92,10 @@ pub spec fn Pool.seen(self, key: Str) -> Int { @current.get(key)?.seen else 0 }
 // The same, for the last interval.
 pub spec fn Pool.last_seen(self, key: Str) -> Int { @previous.get(key) else 0 }
 
-pub spec fn Pool.overflow_seen(self) -> Int { @overflow.seen }
+pub fn Pool.overflow_seen(self) -> Count { @overflow.seen }
+
+// All that has been counted in this interval, kept or not.
+pub fn Pool.events(self) -> Count { @current.values().sum(tally => tally.seen) + @overflow.seen }
 
 // This interval's count for the key, or for the whole overflow if the key is in it.
 pub spec fn Pool.count(self, key: Str) -> Int {
@@ -149,7 +156,8 @@ pub spec fn Pool.spares_rare_keys(self, rare_limit: Int) -> Bool {
     and every _, tally in @current { tally.seen > rare_limit or tally.pace == 0 }
 }
 
-pub fn Pool.add(edit self, key: Str) {
+pub fn Pool.add(edit self, key: Str, is_kept: Bool) {
+  claim @events() == (old self).events() + 1 and @kept == old @kept + Int(is_kept)
   claim if not (old self).is_overflow(key) { @seen(key) == (old self).seen(key) + 1 }
   claim every other: Text { other == key or @seen(other) == (old self).seen(other) }
   claim @overflow_seen() == (old self).overflow_seen() + Int((old self).is_overflow(key))
@@ -175,6 +183,8 @@ pub fn Pool.add(edit self, key: Str) {
   } else {
     @current[key] = Tally { last: @previous.get(key) else 0, seen: 1, recent: 1 }
   }
+
+  @kept += Int(is_kept)
 }
 
 // The count and the own pace of each key that has a place, and of the overflow.
@@ -249,6 +259,7 @@ pub fn Pool.roll_over(edit self) {
   @current.retain((key, _) => @previous.has(key))
   @previous = counts
   @overflow = Tally { last: @overflow.seen }
+  @kept = 0
 }
 
 // The overflow competes for the budget as one more key.

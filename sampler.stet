@@ -39,6 +39,18 @@ pub data Settings {
   groups: List<Group> = [],
 }
 
+// What one group, or the ungrouped keys, have had in the current interval.
+pub data ReportRow {
+  // This includes the places that were kept from the last interval.
+  places_taken: Count,
+
+  // The events that were counted, kept or not, and how many of those went to the overflow.
+  events: Count,
+  overflowed: Count,
+  kept: Count,
+  overflow_rate: Rate,
+}
+
 // No rate is stored. Each follows from its key's estimate and the one share, so the rates can't get
 // out of order.
 pub type Sampler {
@@ -55,6 +67,7 @@ pub type Sampler {
   claim @ledger.target == @settings.target and @traffic.groups == @settings.groups
   claim @traffic.ungrouped().max_keys == @settings.max_keys
   claim @kept_at_recalculation <= @ledger.kept
+  claim @ledger.kept == @traffic.pools.sum(pool => pool.kept)
   claim @interval_start <= @latest
   // Together, these keep a rare key whole at all times.
   claim @share >= @even_split()
@@ -170,7 +183,7 @@ pub fn Sampler.sample(edit self, key: Str, id: [u8], now: MonotonicTime) -> Rate
   weight = draws.judge(id, @rate(key), @settings.salt)
   spec budget = @ledger.budget_after(@kept_at_recalculation)
   spec keys = @traffic.sharers()
-  @traffic.add(key)
+  @traffic.add(key, is_kept: weight is not none)
   proof shares.split_shrinks(budget, budget, @traffic.sharers(), keys)
   if weight is not none {
     @ledger.add_kept()
@@ -229,6 +242,20 @@ pub fn Sampler.rates(self) -> Map<Text, Rate> { Map.of(@traffic.keys(), key => (
 
 // How many events have been kept in the current interval.
 pub fn Sampler.kept(self) -> Count { @ledger.kept }
+
+// A row for each group, in order, and a last for the ungrouped keys.
+pub fn Sampler.report(self) -> List<ReportRow> {
+  claim result.size == @settings.groups.size + 1
+  claim result.sum(row => row.kept) == @kept()
+
+  @traffic.pools.map(pool => ReportRow {
+    places_taken: pool.places_taken(),
+    events: pool.events(),
+    overflowed: pool.overflow_seen(),
+    kept: pool.kept,
+    overflow_rate: @rate_at(pool.overflow_estimate()),
+  })
+}
 
 // What earlier intervals kept beyond the target, and later ones haven't yet made up for.
 pub fn Sampler.overshoot(self) -> Count { @ledger.overshoot }

@@ -117,14 +117,14 @@ pub spec fn Traffic.spares_rare_keys(self, target: Int) -> Bool {
   every pool in @pools { pool.spares_rare_keys(target / @current_sharers()) }
 }
 
-pub fn Traffic.add(edit self, key: Str) {
+pub fn Traffic.add(edit self, key: Str, is_kept: Bool) {
   claim @sharers() >= (old self).sharers()
   claim every target: Count {
     if (old self).spares_rare_keys(target) { @spares_rare_keys(target) }
   }
 
   position = @position(key)
-  @pools[position].add(key)
+  @pools[position].add(key, is_kept)
 }
 
 // Raises the estimates of keys that sped up in the last `window`, and of those that have had as

@@ -65,6 +65,12 @@ fn Stream.send(edit self, time: Duration, load: [(Str, Int)]) -> List<Int> {
 // The key's estimate and its rate.
 fn Stream.standing(self, key: Str) -> (Int, Int) { (@events.estimate(key), @events.rate(key)) }
 
+fn Stream.rows(self) -> List<[Int; 5]> {
+  @events.report().map(row => {
+    [row.places_taken, row.events, row.overflowed, row.kept, row.overflow_rate]
+  })
+}
+
 fn after_flood(groups: List<Group>) -> Stream {
   var stream = Stream.new(100, 2, groups)
   for n in 0..1000 { _ = stream.send(10ms * n, [("u{n}", 1)]) }
@@ -76,11 +82,13 @@ test "a group's place keeps a new error whole through a flood of other keys" {
   expect stream.send(9990ms, [("GET /cart 500", 3)]) == [1, 1, 1]
   expect stream.events.is_overflow("GET /pay 500") and stream.standing("GET /pay 500") == (0, 1)
   expect stream.events.overflow_rate() == 29
+  expect stream.rows() == [[1, 3, 0, 3, 1], [2, 1000, 998, 149, 29]]
 }
 
 test "without the group, that error is lost" {
   var stream = after_flood([])
   expect stream.send(9990ms, [("GET /cart 500", 3)]).is_empty()
+  expect stream.rows() == [[2, 1003, 1001, 149, 26]]
 }
 
 test "each group has its own places and overflow, and lends nothing" {
@@ -90,9 +98,11 @@ test "each group has its own places and overflow, and lends nothing" {
   expect stream.events.is_overflow("u3") and stream.events.estimate("u3") == 9
   expect not stream.events.is_overflow("e2") and stream.events.estimate("e2") == 0
   expect stream.events.rates().keys().sorted() == ["a", "e1"]
+  expect stream.rows() == [[1, 3, 0, 3, 1], [0, 9, 9, 9, 1], [1, 3, 2, 3, 1]]
 
   stream.events.advance(at(10s))
   expect stream.events.estimate("u3") == 9
+  expect stream.rows() == [[0, 0, 0, 0, 1], [0, 0, 0, 0, 1], [0, 0, 0, 0, 1]]
 }
 
 test "all groups share one budget, and a long silence clears them together" {
@@ -116,6 +126,7 @@ test "a group keeps its counts and places through an empty interval" {
   var stream = with_regular_key()
   stream.events.advance(at(30s))
   expect stream.events.estimate("e1") == 1 and stream.events.is_overflow("e2")
+  expect stream.rows()[0] == [1, 0, 0, 0, 1]
 }
 
 test "it loses them in an interval in which only other keys send" {
@@ -123,6 +134,7 @@ test "it loses them in an interval in which only other keys send" {
   _ = stream.send(20s, [("a", 1)])
   stream.events.advance(at(30s))
   expect stream.events.estimate("e1") == 0 and not stream.events.is_overflow("e2")
+  expect stream.rows()[0] == [0, 0, 0, 0, 1]
 }
 
 test "a surge matches paces across groups" {
@@ -148,7 +160,10 @@ test "going back ends the interval for a group too" {
   var stream = Stream.new(1000, 500, [e_keys])
   stream.events.advance(at(1000s))
   _ = stream.send(5s, [("e1", 60), ("e2", 40)])
+  expect stream.rows()[0] == [1, 100, 40, 100, 1]
+
   _ = stream.send(25s, [("e1", 1)])
+  expect stream.rows()[0] == [1, 1, 0, 1, 1]
   expect stream.events.estimate("e1") == 60
   expect stream.events.is_overflow("e2") and stream.events.estimate("e2") == 40
 }
