@@ -1,11 +1,11 @@
 // Runs the sampler beside the model, on generated streams that may have more keys than places.
 
 import random
-import sampler { Sampler, Settings }
+import sampler { Group, Sampler, Settings }
 import ./feed { at, interval, lucky_id }
 import ./model { Model }
 
-type Kind = a | b | c | d | e
+type Kind = get_ok | get_error | put_ok | put_error | ping
 type SmallTarget = Int where 1 <= it <= 200
 type Places = Int where 0 <= it <= 5
 
@@ -23,8 +23,8 @@ type Step =
 
 type Pair { events: Sampler, model: Model, now: Duration = 0s, sent: Int = 0 }
 
-fn Pair.new(target: SmallTarget, max_keys: Places) -> Pair {
-  settings = Settings { target, interval, max_keys }
+fn Pair.new(target: SmallTarget, max_keys: Places, groups: List<Group> = []) -> Pair {
+  settings = Settings { target, interval, max_keys, groups }
   Pair { events: Sampler.new(settings, at(0s)), model: Model.new(settings) }
 }
 
@@ -64,15 +64,17 @@ fn Pair.send(edit self, kind: Kind, id: Str, time: Duration) {
 }
 
 fn Pair.expect_agreement(self) {
-  expect @events.kept() == @model.current.kept and @events.overshoot() == @model.overshoot
-  expect @events.overflow_rate() == @model.rate(:overflow)
+  expect @events.kept() == @model.current.kept_keys.size and @events.overshoot() == @model.overshoot
+  expect @events.overflow_rate() == @model.rate(:overflow(none))
+  expect @events.report() == @model.report()
   rates = @events.rates()
   for kind in Kind.all {
     counter = @model.counter(kind.name)
-    expect @events.is_overflow(kind.name) == (counter is :overflow)
+    expect @events.group_of(kind.name) == @model.group_of(kind.name)
+    expect @events.is_overflow(kind.name) == (counter is :overflow(_))
     expect @events.estimate(kind.name) == @model.estimate(counter)
     expect @events.rate(kind.name) == @model.rate(counter)
-    if counter is :overflow or @model.need(counter) == 0 {
+    if counter is :overflow(_) or @model.need(counter) == 0 {
       expect not rates.has(kind.name)
     } else {
       expect rates.get(kind.name) == @model.rate(counter)
@@ -84,7 +86,8 @@ fn Pair.expect_agreement(self) {
 fn Pair.expect_rare_keys_spared(self) {
   target = @model.settings.target
   budget = target * target / (target + @model.overshoot + @model.recalculation.kept)
-  even_split = budget / (max(@model.last.places.size, @model.current.places.size) + 1)
+  places = max(@model.last.places.size, @model.current.places.size)
+  even_split = budget / (places + @model.sharing_overflows())
   for kind in Kind.all {
     need = max(@model.need(@model.counter(kind.name)), 1)
     if need <= even_split { expect @events.rate(kind.name) == 1 }
@@ -125,6 +128,10 @@ fn busy_step(edit rng: random.Rng) -> Step {
   }
 }
 
+fn Pair.is_overflow_surging(self, group: Int?) -> Bool {
+  @model.estimate(:overflow(group)) > @model.need(:overflow(group))
+}
+
 // A generated list is seldom long enough for a key to earn a place and then lose it.
 test "they agree on a long stream in which keys gain, keep and lose places" {
   var pair = Pair.new(each(4, 24, 60), each(1, 2, 3)), rng = random.new(1)
@@ -135,7 +142,7 @@ test "they agree on a long stream in which keys gain, keep and lose places" {
       (last, current) = (pair.model.last, pair.model.current)
       gained += current.places.count(key => not last.places.has(key))
       lost += last.places.count(key => pair.events.is_overflow(key))
-      overflow_surges += Int(pair.model.estimate(:overflow) > pair.model.need(:overflow))
+      overflow_surges += Int(pair.is_overflow_surging(none))
     }
 
     pair.run(step)
@@ -201,4 +208,81 @@ test "they agree on a long stream with short and long silences" {
   }
 
   expect ninths >= 10 and tenths >= 10
+}
+
+// No key begins with "post".
+table Prefix | text: Str {
+  any_start  | ""
+  get        | "get"
+  put        | "put"
+  p          | "p"
+  post       | "post"
+}
+
+table Suffix | text: Str {
+  any_end    | ""
+  ok         | "ok"
+  error      | "error"
+}
+
+type GroupPlaces = Int where 0 <= it <= 2
+type Shape { prefix: Prefix, suffix: Suffix, places: GroupPlaces }
+
+fn Shape.group(self) -> Group {
+  Group { prefix: @prefix.text, suffix: @suffix.text, places: @places }
+}
+
+test "they agree on any stream with up to four groups" (
+  target: SmallTarget,
+  max_keys: GroupPlaces,
+  shapes: [Shape?; 4],
+  steps: List<Step>,
+) {
+  groups = shapes.filter_map(shape => shape?.group())
+  var pair = Pair.new(target, max_keys, groups)
+  for step in steps { pair.run(step) }
+}
+
+test "they agree on a long stream in which groups contest their places" {
+  groups: List<Group> = [
+    Group { suffix: "error", places: 1 },
+    Group { prefix: "put", places: each(0, 1) },
+  ]
+
+  var pair = Pair.new(each(8, 60), 1, groups), rng = random.new(1)
+  var held = 0, overflow_surges = 0, cleared = 0, went_back = 0
+  for n in 0..4500 {
+    step = match n / 500 % 3 {
+      0 => busy_step(edit rng)
+      1 => unsteady_step(edit rng)
+      else => sparse_step(edit rng)
+    }
+
+    start = pair.model.start
+    pair.run(step)
+    if step is :next_interval { held += pair.events.report()[0].places_taken }
+    overflow_surges += Int(pair.is_overflow_surging(0))
+    cleared += Int(pair.model.empty_intervals == 10)
+    went_back += Int(pair.model.start < start)
+  }
+
+  expect held >= 10 and overflow_surges >= 10 and cleared >= 10 and went_back >= 10
+}
+
+test "groups that match no key change no answer" {
+  (target, max_keys) = (each(8, 60), each(0, 2, 5))
+  idle: List<Group> = [Group { prefix: "post", places: 0 }, Group { suffix: "get", places: 3 }]
+  var plain = Pair.new(target, max_keys), grouped = Pair.new(target, max_keys, idle)
+  var rng = random.new(1)
+  for _ in 0..1000 {
+    step = busy_step(edit rng)
+    plain.run(step)
+    grouped.run(step)
+    expect grouped.events.report().last() == plain.events.report().last()
+    expect grouped.events.rates().entry_list() == plain.events.rates().entry_list()
+    for kind in Kind.all {
+      expect grouped.events.estimate(kind.name) == plain.events.estimate(kind.name)
+      expect grouped.events.rate(kind.name) == plain.events.rate(kind.name)
+    }
+  }
 }

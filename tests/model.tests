@@ -1,21 +1,23 @@
 // A slow, plain sampler that follows README.md and NOTES.md, for the real one to be compared with.
 // They must share no code, or one slip would change both.
 
-import sampler { Settings }
+import sampler { ReportRow, Settings }
 import siphash
 
 // Budgets and shares are in fractions of an event, as fine as the sampler's, so they round alike.
 const one_event = 1 << 32
 
-// What an event is counted under.
-pub type Counter = own(Text) | overflow
+// What an event is counted under. An overflow has its group's position, or none for the ungrouped.
+pub type Counter = own(Text) | overflow(Int?)
 
 // What has happened in one interval.
 pub data Period {
   places: List<Text> = [],
   counts: Map<Counter, Int> = Map(),
   paces: Map<Counter, Int> = Map(),
-  kept: Int = 0,
+
+  // The key of each event that was kept.
+  kept_keys: List<Text> = [],
 }
 
 pub fn Period.count(self, counter: Counter) -> Int { @counts.get(counter) else 0 }
@@ -44,9 +46,57 @@ pub fn Model.new(settings: Settings) -> Model {
   Model { settings, share: fit_share([], settings.target * one_event) }
 }
 
+pub fn Model.group_of(self, key: Str) -> Int? {
+  for position, group in @settings.groups {
+    (start, end) =
+      (key.bytes.first_items(group.prefix.size), key.bytes.last_items(group.suffix.size))
+    if start == group.prefix.bytes and end == group.suffix.bytes { return position }
+  }
+
+  none
+}
+
+// Each group's position, and then none for the ungrouped keys.
+fn Model.all_groups(self) -> List<Int?> {
+  var all = List<Int?>()
+  for position in 0..@settings.groups.size { all.push(position) }
+  all.push(none)
+  all
+}
+
+fn Model.holders(self, group: Int?) -> List<Text> {
+  @current.places.filter(key => @group_of(key) == group)
+}
+
 pub fn Model.counter(self, key: Str) -> Counter {
-  has_room = @current.places.has(key) or @current.places.size < @settings.max_keys
-  if has_room { :own(key) } else { :overflow }
+  group = @group_of(key)
+  places = if group is some(position) {
+    @settings.groups[position].places
+  } else {
+    @settings.max_keys
+  }
+
+  has_room = @current.places.has(key) or @holders(group).size < places
+  if has_room { :own(key) } else { :overflow(group) }
+}
+
+// The overflows that an even split counts.
+pub fn Model.sharing_overflows(self) -> Int {
+  @all_groups().count(group => group is none or @need(:overflow(group)) > 0)
+}
+
+pub fn Model.report(self) -> List<ReportRow> {
+  @all_groups().map(group => {
+    holders = @holders(group)
+    overflowed = @current.count(:overflow(group))
+    ReportRow {
+      places_taken: holders.size,
+      events: holders.sum(key => @current.count(:own(key))) + overflowed,
+      overflowed,
+      kept: @current.kept_keys.count(key => @group_of(key) == group),
+      overflow_rate: @rate(:overflow(group)),
+    }
+  })
 }
 
 // The count in the last interval, or so far in this one if that's more.
@@ -88,7 +138,8 @@ pub fn Model.advance(edit self, now: Duration) {
 
 fn Model.end_interval(edit self, next_start: Duration) {
   @start = next_start
-  @overshoot = (@overshoot + @current.kept - @settings.target).clamp(0, 9 * @settings.target)
+  @overshoot =
+    (@overshoot + @current.kept_keys.size - @settings.target).clamp(0, 9 * @settings.target)
   if @current.counts.is_empty() {
     @empty_intervals += 1
     if @empty_intervals == 10 {
@@ -112,22 +163,27 @@ pub fn Model.add(edit self, key: Str, time: Duration, is_kept: Bool) {
   if time < @start { @late_run.push(time) }
 
   counter = @counter(key)
-  if counter is not :overflow { @current.places.push_unique(key) }
+  if counter is :own(_) { @current.places.push_unique(key) }
   @current.counts.increment(counter)
   @recalculation.since.increment(counter)
-  @current.kept += Int(is_kept)
+  if is_kept { @current.kept_keys.push(key) }
 
   allowed = max(@budget(), @recalculation.kept * one_event)
-  if (@current.kept * one_event - allowed) * 8 > @settings.target * one_event { @tighten() }
+  if (@current.kept_keys.size * one_event - allowed) * 8 > @settings.target * one_event {
+    @tighten()
+  }
 }
 
 fn Model.tighten(edit self) {
   var counters = @current.places.map(key => Counter.own(key))
-  if @need(:overflow) > 0 { counters.push(:overflow) }
+  for group in @all_groups() {
+    if @need(:overflow(group)) > 0 { counters.push(:overflow(group)) }
+  }
 
+  ways = @current.places.size + @sharing_overflows()
   window = (@latest - @recalculation.time).micros()
   for counter in counters {
-    if @current.count(counter) * (@current.places.size + 1) <= @settings.target { continue }
+    if @current.count(counter) * ways <= @settings.target { continue }
     events = @recalculation.since.get(counter) else 0
     measured = min(events * @settings.interval.micros() / max(window, 1), events * 32)
     pace = max(measured, @current.paces.get(counter) else 0)
@@ -138,7 +194,7 @@ fn Model.tighten(edit self) {
     }
   }
 
-  @recalculation = Recalculation { time: @latest, kept: @current.kept }
+  @recalculation = Recalculation { time: @latest, kept: @current.kept_keys.size }
   @share = min(@share, fit_share(counters.map(counter => @estimate(counter)), @budget()))
 }
 
