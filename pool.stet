@@ -53,10 +53,12 @@ pub type Pool {
   previous: Map<Text, Count> = Map(),
   overflow: Tally = Tally {},
 
-  // How many of this interval's events have been kept.
+  // All that has been counted in this interval, and how much of that was kept.
+  pub readonly events: Count = 0,
   pub readonly kept: Count = 0,
 }
-  claim @kept <= @current.values().sum(tally => tally.seen) + @overflow.seen
+  claim @events == @current.values().sum(tally => tally.seen) + @overflow.seen
+  claim @kept <= @events
   claim @current.size <= @max_keys and @previous.size <= @max_keys
   claim every _, count in @previous { count > 0 }
   claim every key, tally in @current { tally.last == (@previous.get(key) else 0) }
@@ -93,9 +95,6 @@ pub spec fn Pool.seen(self, key: Str) -> Int { @current.get(key)?.seen else 0 }
 pub spec fn Pool.last_seen(self, key: Str) -> Int { @previous.get(key) else 0 }
 
 pub fn Pool.overflow_seen(self) -> Count { @overflow.seen }
-
-// All that has been counted in this interval, kept or not.
-pub fn Pool.events(self) -> Count { @current.values().sum(tally => tally.seen) + @overflow.seen }
 
 // This interval's count for the key, or for the whole overflow if the key is in it.
 pub spec fn Pool.count(self, key: Str) -> Int {
@@ -157,7 +156,7 @@ pub spec fn Pool.spares_rare_keys(self, rare_limit: Int) -> Bool {
 }
 
 pub fn Pool.add(edit self, key: Str, is_kept: Bool) {
-  claim @events() == (old self).events() + 1 and @kept == old @kept + Int(is_kept)
+  claim @events == old @events + 1 and @kept == old @kept + Int(is_kept)
   claim if not (old self).is_overflow(key) { @seen(key) == (old self).seen(key) + 1 }
   claim every other: Text { other == key or @seen(other) == (old self).seen(other) }
   claim @overflow_seen() == (old self).overflow_seen() + Int((old self).is_overflow(key))
@@ -172,6 +171,7 @@ pub fn Pool.add(edit self, key: Str, is_kept: Bool) {
   }
 
   claim @places_taken() >= (old self).places_taken() and @last_places() == (old self).last_places()
+  claim if (old self).is_overflow_in_use() { @is_overflow_in_use() }
   claim every rare_limit: Int {
     if (old self).spares_rare_keys(rare_limit) { @spares_rare_keys(rare_limit) }
   }
@@ -184,6 +184,7 @@ pub fn Pool.add(edit self, key: Str, is_kept: Bool) {
     @current[key] = Tally { last: @previous.get(key) else 0, seen: 1, recent: 1 }
   }
 
+  @events += 1
   @kept += Int(is_kept)
 }
 
@@ -194,13 +195,62 @@ pub fn Pool.projections(
   interval: Duration,
   rare_limit: Count,
 ) -> List<Projection> {
+  claim every key: Text {
+    @count(key) == 0 or any own in result {
+      own.count == @count(key)
+        and max(@need(key), own.pace) == @projection(key, window, interval, rare_limit)
+    }
+  }
+
+  claim every own in result {
+    @is_pace_within(own.count, own.pace, window, interval, rare_limit)
+  }
+
+  claim every own in result { own.count > 0 or own.pace == 0 }
+  claim if @spares_rare_keys(rare_limit) {
+    every own in result { own.count > rare_limit or own.pace == 0 }
+  }
+
   var projections = @current.map((_, tally) => tally.project(window, interval, rare_limit))
   projections.push(@overflow.project(window, interval, rare_limit))
   projections
 }
 
+// Whether the two pools differ in nothing but their paces.
+pub spec fn Pool.has_same_counts_as(self, other: Pool) -> Bool {
+  @max_keys == other.max_keys
+    and @places_taken() == other.places_taken()
+    and identical(@previous, other.previous)
+    and @events == other.events
+    and @kept == other.kept
+    and @overflow.seen == other.overflow.seen
+    and @overflow.last == other.overflow.last
+    and every key: Text {
+      @has_place(key) == other.has_place(key) and @seen(key) == other.seen(key)
+    }
+}
+
+// Whether this pool is `before`, but with the pace that goes with each count.
+pub spec fn Pool.has_paces(self, pace_by_count: Map<Count, Count>, before: Pool) -> Bool {
+  @has_same_counts_as(before)
+    and (every key: Text {
+      @recent(key) == 0
+        and (@count(key) == 0 or pace_by_count.has(@count(key)))
+        and @estimate(key) == max(@need(key), pace_by_count.get(@count(key)) else 0)
+    })
+    and every rare_limit: Int {
+      if (every count, pace in pace_by_count { count > rare_limit or pace == 0 }) {
+        @spares_rare_keys(rare_limit)
+      }
+    }
+}
+
 // Gives each key the pace that goes with its count, and starts to measure the next.
 pub fn Pool.set_paces(edit self, pace_by_count: Map<Count, Count>) {
+  proved require (pace_by_count.get(0) else 0) == 0
+
+  claim @has_paces(pace_by_count, old self)
+
   for _, edit tally in @current {
     tally = Tally { ..tally, recent: 0, pace: pace_by_count[tally.seen] }
   }
@@ -210,31 +260,52 @@ pub fn Pool.set_paces(edit self, pace_by_count: Map<Count, Count>) {
 
 // What competes for the budget in a surge.
 pub fn Pool.estimates(self) -> List<Count> {
+  claim result.size == @places_taken() + Int(@is_overflow_in_use())
+
   @with_overflow(@current.map((_, tally) => tally.estimate()))
 }
 
 // What competes for the budget when an interval begins.
-pub fn Pool.forecast(self) -> List<Count> { @with_overflow(@previous.values()) }
+pub fn Pool.forecast(self) -> List<Count> {
+  claim result.size == @last_places() + Int(@is_overflow_in_use())
+
+  @with_overflow(@previous.values())
+}
 
 // Whether this interval has had any event, kept or not.
 pub fn Pool.has_events(self) -> Bool {
   claim result == (@overflow_seen() > 0 or any key: Text { @seen(key) > 0 })
 
-  @overflow.seen > 0 or @current.any((_, tally) => tally.seen > 0)
+  @events > 0
+}
+
+// With no events, there's nothing but the last interval's counts to go by.
+pub proof fn starts_afresh(pool: Pool) {
+  require pool.events == 0
+
+  claim pool.overflow_seen() == 0
+  claim every rare_limit: Int { pool.spares_rare_keys(rare_limit) }
+  claim every key: Text {
+    pool.seen(key) == 0 and pool.recent(key) == 0 and pool.need(key) == pool.estimate(key)
+  }
+}
+
+// Whether this pool has the counts and places that `ended` leaves to the next interval.
+pub spec fn Pool.follows(self, ended: Pool) -> Bool {
+  @max_keys == ended.max_keys
+    and max(@places_taken(), @last_places()) <= ended.places_taken()
+    and @overflow_estimate() == ended.overflow_seen()
+    and @is_overflow_in_use() == (ended.overflow_seen() > 0)
+    and every key: Text {
+      @last_seen(key) == ended.seen(key)
+        and (@is_overflow(key) or @estimate(key) == ended.seen(key))
+        and @has_place(key) == (ended.seen(key) > 0 and ended.last_seen(key) > 0)
+    }
 }
 
 // Makes this interval's counts the last interval's.
 pub fn Pool.roll_over(edit self) {
-  claim max(@places_taken(), @last_places()) <= (old self).places_taken()
-  claim every rare_limit: Int { @spares_rare_keys(rare_limit) }
-  claim every key: Text { @seen(key) == 0 and @recent(key) == 0 }
-  claim every key: Text { @is_overflow(key) or @estimate(key) == (old self).seen(key) }
-  claim every key: Text { @last_seen(key) == (old self).seen(key) }
-  claim every key: Text { @need(key) == @estimate(key) }
-  claim @overflow_estimate() == (old self).overflow_seen() and @overflow_seen() == 0
-  claim every key: Text {
-    @has_place(key) == ((old self).seen(key) > 0 and (old self).last_seen(key) > 0)
-  }
+  claim @events == 0 and @follows(old self)
 
   @current.retain((_, tally) => tally.seen > 0)
   var counts = Map<Text, Count>()
@@ -259,6 +330,7 @@ pub fn Pool.roll_over(edit self) {
   @current.retain((key, _) => @previous.has(key))
   @previous = counts
   @overflow = Tally { last: @overflow.seen }
+  @events = 0
   @kept = 0
 }
 

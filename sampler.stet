@@ -67,7 +67,7 @@ pub type Sampler {
   claim @ledger.target == @settings.target and @traffic.groups == @settings.groups
   claim @traffic.ungrouped().max_keys == @settings.max_keys
   claim @kept_at_recalculation <= @ledger.kept
-  claim @ledger.kept == @traffic.pools.sum(pool => pool.kept)
+  claim @ledger.kept == @traffic.kept()
   claim @interval_start <= @latest
   // Together, these keep a rare key whole at all times.
   claim @share >= @even_split()
@@ -105,10 +105,31 @@ internal proof fn rare_key_is_kept_whole(events: Sampler, key: Str) {
   prove events.estimate(key) == need
 }
 
+// How many places the settings give to a group, or to the ungrouped keys.
+spec fn Sampler.places_of(self, group: Size?) -> Int {
+  if group is some(position) and position < @settings.groups.size {
+    @settings.groups[position].places
+  } else {
+    @settings.max_keys
+  }
+}
+
+// This holds of every sampler too, so no flood of keys can take another group's room.
+internal proof fn places_are_never_lent(events: Sampler, key: Str) {
+  spec group = events.group_of(key)
+  spec pool = events.traffic.pools[group else events.settings.groups.size]
+  claim every other: Text {
+    if pool.has_place(other) { events.group_of(other) == group }
+  }
+
+  claim max(pool.places_taken(), pool.last_places()) <= events.places_of(group)
+}
+
 // The first interval starts at `now`, and every key starts out whole.
 pub fn Sampler.new(settings: Settings, now: MonotonicTime) -> Sampler {
   claim result.settings == settings and result.kept() == 0 and result.overshoot() == 0
   claim every key: Text { result.estimate(key) == 0 and result.rate(key) == 1 }
+  claim every pool in result.traffic.pools { pool.events == 0 and pool.places_taken() == 0 }
   claim result.interval_start == now and result.late_run.events == 0
 
   unspent = Ledger.new(settings.target)
@@ -141,11 +162,9 @@ pub fn Sampler.sample(edit self, key: Str, id: [u8], now: MonotonicTime) -> Rate
   }
 
   claim @traffic.has_events() and @traffic.empty_intervals == before.traffic.empty_intervals
-  claim every position, pool in @traffic.pools {
-    is_sent_here = position == @traffic.position(key) and before.is_overflow(key)
-    pool.overflow_seen() == before.traffic.pools[position].overflow_seen() + Int(is_sent_here)
-  }
 
+  // It's counted for its own group, and for no other.
+  claim @traffic.has_counted(key, result is not none, before.traffic)
   claim @traffic.need(key) == max(before.traffic.need(key), before.traffic.count(key) + 1)
 
   // Its key takes a place if one is free, and no other key gains or loses one.
@@ -211,19 +230,8 @@ pub fn Sampler.group_of(self, key: Str) -> Size? { groups.find(@settings.groups,
 // taken all of that group's places. The same goes for the ungrouped keys.
 pub fn Sampler.is_overflow(self, key: Str) -> Bool {
   spec group = @group_of(key)
-  spec places = if group is some(position) {
-    @settings.groups[position].places
-  } else {
-    @settings.max_keys
-  }
-
   spec pool = @traffic.pools[group else @settings.groups.size]
-  claim pool.places_taken() <= places
-  claim every other: Text {
-    if pool.has_place(other) { @group_of(other) == group }
-  }
-
-  claim result == (pool.places_taken() == places and not pool.has_place(key))
+  claim result == (pool.places_taken() == @places_of(group) and not pool.has_place(key))
   claim if result { @rate(key) == @rate_at(pool.overflow_estimate()) }
   claim if result and group is none { @rate(key) == @overflow_rate() }
 
@@ -247,10 +255,23 @@ pub fn Sampler.kept(self) -> Count { @ledger.kept }
 pub fn Sampler.report(self) -> List<ReportRow> {
   claim result.size == @settings.groups.size + 1
   claim result.sum(row => row.kept) == @kept()
+  claim every row in result { row.overflowed <= row.events and row.kept <= row.events }
+  claim every position, row in result {
+    pool = @traffic.pools[position]
+    row.places_taken == pool.places_taken()
+      and row.events == pool.events
+      and row.overflowed == pool.overflow_seen()
+      and row.kept == pool.kept
+  }
+
+  claim every key: Text {
+    row = result[@group_of(key) else @settings.groups.size]
+    if @is_overflow(key) { @rate(key) == row.overflow_rate }
+  }
 
   @traffic.pools.map(pool => ReportRow {
     places_taken: pool.places_taken(),
-    events: pool.events(),
+    events: pool.events,
     overflowed: pool.overflow_seen(),
     kept: pool.kept,
     overflow_rate: @rate_at(pool.overflow_estimate()),
@@ -297,6 +318,11 @@ pub fn Sampler.advance(edit self, now: MonotonicTime) {
 
   claim if ended >= 1 {
     @traffic.empty_intervals == silence and not @traffic.has_events()
+  }
+
+  // The report's counts start again.
+  claim if ended >= 1 {
+    every pool in @traffic.pools { pool.events == 0 }
   }
 
   // The new rates follow from the counts of the interval that had events.
@@ -391,8 +417,11 @@ pub fn Sampler.advance(edit self, now: MonotonicTime) {
   spec budget = @ledger.budget()
   proof shares.split_shrinks(budget, budget, @traffic.sharers(), max(counts.size, 1))
   proof shares.split_shrinks(budget, budget, keys, @traffic.sharers())
+  prove @share >= budget / keys
   prove every key: Text {
     if max(@estimate(key), 1) * keys * shares.one_event <= budget { @rate(key) == 1 }
+  } by {
+    shares.is_within_split(max(@estimate(key), 1) * shares.one_event, keys, budget)
   }
 }
 
@@ -414,6 +443,7 @@ fn Sampler.tighten(edit self) {
   }
 
   claim every key: Text { @traffic.need(key) == (old @traffic).need(key) }
+  claim @traffic.has_same_counts_as(old @traffic) and every key: Text { @traffic.recent(key) == 0 }
   claim @recalculated_at == old @latest and @kept_at_recalculation == @kept()
 
   estimates = @traffic.project(@latest - @recalculated_at, @settings.interval, @settings.target)

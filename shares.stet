@@ -112,6 +112,12 @@ pub proof fn split_shrinks(less: Int, budget: Int, more: Int, keys: Int) {
   claim less / more <= budget / keys
 }
 
+pub proof fn is_within_split(volume: Int, keys: Int, budget: Int) {
+  require keys >= 1 and volume >= 0
+
+  claim if volume * keys <= budget { volume <= budget / keys }
+}
+
 proof fn larger_share_keeps_more(counts: [Count], smaller: Volume, larger: Volume) {
   claim if smaller <= larger {
     planned_volume(counts, smaller) <= planned_volume(counts, larger)

@@ -2,7 +2,7 @@
 
 import ./groups { Group }
 import ./paces
-import ./pool { Pool }
+import ./pool { Pool, starts_afresh }
 import ./shares { Count }
 
 // Counts and places outlast this many empty intervals in a row, so that a batch isn't taken for a
@@ -96,20 +96,41 @@ pub spec fn Traffic.is_pace_within(
   }
 }
 
+pub spec fn Traffic.kept(self) -> Int { @pools.sum(pool => pool.kept) }
+
+spec fn Traffic.places_taken(self) -> Int { @pools.sum(pool => pool.places_taken()) }
+spec fn Traffic.last_places(self) -> Int { @pools.sum(pool => pool.last_places()) }
+
+// The ungrouped overflow always counts in a split. A group's counts only while it's in use, so that
+// a group which gets no keys changes nothing.
+spec fn Traffic.sharing_overflows(self) -> Int { overflows_in_use(@pools[..@groups.size]) + 1 }
+
+spec fn overflows_in_use(pools: [Pool]) -> Int { pools.sum(pool => Int(pool.is_overflow_in_use())) }
+
 // How many ways a surge splits the target: this interval's places, and the overflows.
-pub fn Traffic.current_sharers(self) -> Count {
-  @pools.sum(pool => pool.places_taken()) + @sharing_overflows()
+pub spec fn Traffic.current_sharers(self) -> Int {
+  opaque
+
+  claim result >= 1
+
+  @places_taken() + @sharing_overflows()
 }
 
 // How many ways a budget is split: the places of this interval or the last, and the overflows.
 pub spec fn Traffic.sharers(self) -> Int {
-  max(@current_sharers(), @pools.sum(pool => pool.last_places()) + @sharing_overflows())
+  opaque
+
+  claim result >= @current_sharers()
+
+  max(@places_taken(), @last_places()) + @sharing_overflows()
 }
 
-// The ungrouped overflow always counts. A group's counts only while it's in use, so that a group
-// which gets no keys changes nothing.
-fn Traffic.sharing_overflows(self) -> Count {
-  @pools[..@groups.size].count(pool => pool.is_overflow_in_use()) + 1
+fn Traffic.even_split(self, target: Count) -> Count {
+  claim result == target / @current_sharers()
+
+  places = @pools.sum(pool => pool.places_taken())
+  overflows = @pools[..@groups.size].count(pool => pool.is_overflow_in_use()) + 1
+  target / (places + overflows)
 }
 
 // Whether only keys with more than an even split of `target` have been given a pace.
@@ -117,14 +138,40 @@ pub spec fn Traffic.spares_rare_keys(self, target: Int) -> Bool {
   every pool in @pools { pool.spares_rare_keys(target / @current_sharers()) }
 }
 
+// Whether the pools' totals are those of `before`, with one more event for the key's own group.
+pub spec fn Traffic.has_counted(self, key: Str, is_kept: Bool, before: Traffic) -> Bool {
+  @pools.size == before.pools.size and every position, pool in @pools {
+    was = before.pools[position]
+    is_own = position == before.position(key)
+    pool.events == was.events + Int(is_own)
+      and pool.overflow_seen() == was.overflow_seen() + Int(is_own and before.is_overflow(key))
+      and pool.kept == was.kept + Int(is_own and is_kept)
+  }
+}
+
 pub fn Traffic.add(edit self, key: Str, is_kept: Bool) {
-  claim @sharers() >= (old self).sharers()
+  claim @has_counted(key, is_kept, old self)
+  claim @estimate(key) >= (old self).estimate(key)
+  claim @sharers() >= (old self).sharers() and @kept() == (old self).kept() + Int(is_kept)
   claim every target: Count {
     if (old self).spares_rare_keys(target) { @spares_rare_keys(target) }
   }
 
   position = @position(key)
   @pools[position].add(key, is_kept)
+
+  proof compare_totals(old self, self)
+  prove @current_sharers() >= (old self).current_sharers()
+  prove every target: Count {
+    target / @current_sharers() <= target / (old self).current_sharers()
+  } by {
+    shares.split_shrinks(target, target, @current_sharers(), (old self).current_sharers())
+  }
+}
+
+pub spec fn Traffic.has_same_counts_as(self, other: Traffic) -> Bool {
+  @pools.size == other.pools.size
+    and every position, pool in @pools { pool.has_same_counts_as(other.pools[position]) }
 }
 
 // Raises the estimates of keys that sped up in the last `window`, and of those that have had as
@@ -157,18 +204,84 @@ pub fn Traffic.project(
   claim every key: Text { @seen(key) == (old self).seen(key) }
   claim every key: Text { @need(key) == (old self).need(key) }
   claim every key: Text { @has_place(key) == (old self).has_place(key) }
-  claim every position, pool in @pools {
-    pool.overflow_seen() == (old @pools)[position].overflow_seen()
-  }
+  claim @has_same_counts_as(old self) and @kept() == (old self).kept()
 
   claim if (old self).spares_rare_keys(target) { @spares_rare_keys(target) }
   claim result.size <= @sharers() and @sharers() == (old self).sharers()
 
-  even_split = target / @current_sharers()
+  highest = @highest_paces(window, interval, target)
+  @set_paces(highest)
+  proof compare_totals(self, old self)
+  proof compare_totals(old self, self)
+  prove @current_sharers() == (old self).current_sharers()
+  @estimates()
+}
+
+// For each count, the highest pace of any key or overflow, in any group, that has had no more.
+fn Traffic.highest_paces(
+  self,
+  window: Duration,
+  interval: Duration,
+  target: Count,
+) -> Map<Count, Count> {
+  claim (result.get(0) else 0) == 0
+  claim every key: Text {
+    max(@need(key), result.get(@count(key)) else 0) >= @projection(key, window, interval, target)
+  }
+
+  claim every count, pace in result { @is_pace_within(count, pace, window, interval, target) }
+  claim every count, pace in result {
+    every higher, other_pace in result {
+      if count <= higher { pace <= other_pace }
+    }
+  }
+
+  claim if @spares_rare_keys(target) {
+    every count, pace in result { count > target / @current_sharers() or pace == 0 }
+  }
+
+  even_split = @even_split(target)
   projections = @pools.flat_map(pool => pool.projections(window, interval, even_split))
-  highest = paces.highest_by_count(projections)
-  for edit pool in @pools { pool.set_paces(highest) }
-  @pools.flat_map(pool => pool.estimates())
+  paces.highest_by_count(projections)
+}
+
+fn Traffic.set_paces(edit self, pace_by_count: Map<Count, Count>) {
+  proved require (pace_by_count.get(0) else 0) == 0
+
+  claim @pools.size == (old @pools).size
+  claim every position, pool in @pools { pool.has_paces(pace_by_count, (old @pools)[position]) }
+
+  for edit pool in @pools { pool.set_paces(pace_by_count) }
+}
+
+// What competes for the budget in a surge.
+fn Traffic.estimates(self) -> List<Count> {
+  claim result.size <= @current_sharers()
+
+  var counts = List<Count>()
+  for position, pool in @pools {
+    invariant counts.size
+      == @pools[..position].sum(done => done.places_taken()) + overflows_in_use(@pools[..position])
+
+    counts.append(pool.estimates())
+  }
+
+  counts
+}
+
+// What competes for the budget when an interval begins.
+fn Traffic.forecast(self) -> List<Count> {
+  claim result.size <= @sharers()
+
+  var counts = List<Count>()
+  for position, pool in @pools {
+    invariant counts.size
+      == @pools[..position].sum(done => done.last_places()) + overflows_in_use(@pools[..position])
+
+    counts.append(pool.forecast())
+  }
+
+  counts
 }
 
 // Whether each overflow's estimate is just what it had counted in `ended`.
@@ -189,15 +302,18 @@ pub fn Traffic.end_intervals(edit self, intervals: Count) -> List<Count> {
   claim result.size <= @sharers()
   claim @sharers() <= if had_events { (old self).current_sharers() } else { (old self).sharers() }
   claim every target: Int { @spares_rare_keys(target) }
-  claim not @has_events()
+  claim not @has_events() and @kept() == 0
+  claim every key: Text { @count(key) == 0 }
   claim every key: Text { @need(key) == @estimate(key) and @recent(key) == 0 }
 
   claim if @empty_intervals >= 10 {
-    (every pool in @pools { pool.overflow_estimate() == 0 })
-      and every key: Text { @last_seen(key) == 0 and not @has_place(key) }
+    (every pool in @pools { pool.overflow_estimate() == 0 }) and every key: Text {
+      @last_seen(key) == 0 and @estimate(key) == 0 and not @has_place(key)
+    }
   } else if had_events {
     @has_last_overflows_of(old self) and every key: Text {
       @last_seen(key) == (old self).seen(key)
+        and (@is_overflow(key) or @estimate(key) == (old self).seen(key))
         and @has_place(key) == ((old self).seen(key) > 0 and (old self).last_seen(key) > 0)
     }
   } else {
@@ -205,18 +321,85 @@ pub fn Traffic.end_intervals(edit self, intervals: Count) -> List<Count> {
   }
 
   if @has_events() {
-    for edit pool in @pools { pool.roll_over() }
+    @roll_over()
     @empty_intervals = intervals - 1
   } else {
     @empty_intervals += intervals
   }
 
-  if @empty_intervals > max_empty_intervals {
-    for edit pool in @pools { pool = Pool.new(pool.max_keys) }
+  if @empty_intervals > max_empty_intervals { @clear() }
+  prove every pool in @pools { pool.events == 0 }
+  proof all_start_afresh(self)
+  @forecast()
+}
+
+// Makes this interval's counts the last interval's, even in a group that had no events.
+fn Traffic.roll_over(edit self) {
+  claim @pools.size == (old @pools).size
+  claim every position, pool in @pools { pool.events == 0 and pool.follows((old @pools)[position]) }
+  claim @sharers() <= (old self).current_sharers()
+
+  for edit pool in @pools { pool.roll_over() }
+  proof compare_totals(self, old self)
+}
+
+fn Traffic.clear(edit self) {
+  claim @pools.size == (old @pools).size
+  claim every position, pool in @pools {
+    identical(pool, Pool.new((old @pools)[position].max_keys))
   }
 
-  @pools.flat_map(pool => pool.forecast())
+  claim @sharers() == 1
+
+  for edit pool in @pools { pool = Pool.new(pool.max_keys) }
 }
 
 // Whether this interval has had any event, kept or not, in any group.
 pub fn Traffic.has_events(self) -> Bool { @pools.any(pool => pool.has_events()) }
+
+proof fn all_start_afresh(traffic: Traffic) {
+  require every pool in traffic.pools { pool.events == 0 }
+
+  claim traffic.kept() == 0
+  claim every target: Int { traffic.spares_rare_keys(target) }
+  claim every key: Text {
+    traffic.need(key) == traffic.estimate(key) and traffic.recent(key) == 0
+  }
+
+  prove every key: Text {
+    traffic.need(key) == traffic.estimate(key) and traffic.recent(key) == 0
+  } by {
+    starts_afresh(traffic.pool(key))
+  }
+
+  prove every pool in traffic.pools {
+    every rare_limit: Int { pool.spares_rare_keys(rare_limit) }
+  } by {
+    starts_afresh(pool)
+  }
+}
+
+// What holds pool by pool holds of the totals.
+proof fn compare_totals(a: Traffic, b: Traffic) {
+  require a.pools.size == b.pools.size
+
+  spec size = a.pools.size
+  claim if (every i in 0..size { a.pools[i].kept <= b.pools[i].kept }) { a.kept() <= b.kept() }
+  claim if (every i in 0..size { a.pools[i].places_taken() <= b.pools[i].places_taken() }) {
+    a.places_taken() <= b.places_taken()
+  }
+
+  claim if (every i in 0..size { a.pools[i].last_places() <= b.pools[i].last_places() }) {
+    a.last_places() <= b.last_places()
+  }
+
+  claim if (every i in 0..size { a.pools[i].last_places() <= b.pools[i].places_taken() }) {
+    a.last_places() <= b.places_taken()
+  }
+
+  claim if (every i in 0..size {
+    b.pools[i].is_overflow_in_use() or not a.pools[i].is_overflow_in_use()
+  }) {
+    a.sharing_overflows() <= b.sharing_overflows()
+  }
+}
