@@ -279,17 +279,6 @@ pub fn Pool.has_events(self) -> Bool {
   @events > 0
 }
 
-// With no events, there's nothing but the last interval's counts to go by.
-pub proof fn starts_afresh(pool: Pool) {
-  require pool.events == 0
-
-  claim pool.overflow_seen() == 0
-  claim every rare_limit: Int { pool.spares_rare_keys(rare_limit) }
-  claim every key: Text {
-    pool.seen(key) == 0 and pool.recent(key) == 0 and pool.need(key) == pool.estimate(key)
-  }
-}
-
 // Whether this pool has the counts and places that `ended` leaves to the next interval.
 pub spec fn Pool.follows(self, ended: Pool) -> Bool {
   @max_keys == ended.max_keys

@@ -97,12 +97,7 @@ internal proof fn rare_key_is_kept_whole(events: Sampler, key: Str) {
   target = events.settings.target
   need = events.traffic.need(key)
   keys = events.traffic.current_sharers()
-  budget = events.ledger.budget_after(events.kept_at_recalculation)
-  prove budget <= target * shares.one_event
-  shares.split_shrinks(budget, target * shares.one_event, events.traffic.sharers(), keys)
   prove need * shares.one_event * keys <= target * shares.one_event
-  prove need <= target / keys
-  prove events.estimate(key) == need
 }
 
 // How many places the settings give to a group, or to the ungrouped keys.

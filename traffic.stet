@@ -2,7 +2,7 @@
 
 import ./groups { Group }
 import ./paces
-import ./pool { Pool, starts_afresh }
+import ./pool { Pool }
 import ./shares { Count }
 
 // Counts and places outlast this many empty intervals in a row, so that a batch isn't taken for a
@@ -357,6 +357,7 @@ fn Traffic.clear(edit self) {
 // Whether this interval has had any event, kept or not, in any group.
 pub fn Traffic.has_events(self) -> Bool { @pools.any(pool => pool.has_events()) }
 
+// With no events, there's nothing but the last interval's counts to go by.
 proof fn all_start_afresh(traffic: Traffic) {
   require every pool in traffic.pools { pool.events == 0 }
 
@@ -364,18 +365,6 @@ proof fn all_start_afresh(traffic: Traffic) {
   claim every target: Int { traffic.spares_rare_keys(target) }
   claim every key: Text {
     traffic.need(key) == traffic.estimate(key) and traffic.recent(key) == 0
-  }
-
-  prove every key: Text {
-    traffic.need(key) == traffic.estimate(key) and traffic.recent(key) == 0
-  } by {
-    starts_afresh(traffic.pool(key))
-  }
-
-  prove every pool in traffic.pools {
-    every rare_limit: Int { pool.spares_rare_keys(rare_limit) }
-  } by {
-    starts_afresh(pool)
   }
 }
 
