@@ -25,19 +25,79 @@ fn main() {
 |-|-|-|
 | `target` | | Events to keep in each interval, over all keys. |
 | `interval` | | How often the rates are recalculated. If events come in batches, make it no shorter than the time between them. |
-| `max_keys` | 500 | Keys that get a rate of their own. The rest share the overflow rate. Keep it well under `target`, or a flood of keys leaves too little for the rare ones. |
+| `max_keys` | 500 | Ungrouped keys that get a rate of their own. The rest share the overflow rate. Keep it and the groups' places together well under `target`, or a flood of keys leaves too little for the rare ones. |
 | `salt` | zeros | The 16-byte key under which identifiers are hashed, by SipHash-2-4. Samplers with the same salt agree on what to keep. Make it secret if outsiders choose identifiers. |
+| `groups` | none | Sets of keys that have their own places and overflow. See [Groups](#groups). |
 
 | Call | What it does |
 |-|-|
 | `sample(key, id, now)` | Counts an event, and returns its weight, or none if it's to be dropped. |
-| `rate(key)`, `rates()` | The rate in force for one key, or for each recent key. |
+| `rate(key)`, `rates()` | The rate in force for one key, or for each recent key that isn't in an overflow. |
 | `estimate(key)` | The count per interval that the key's rate follows from. |
-| `is_overflow(key)`, `overflow_rate()` | Whether a key shares the overflow rate, and what that is. |
+| `is_overflow(key)` | Whether a key is in an overflow: its group's, or that of the ungrouped keys. |
+| `overflow_rate()` | The rate of the ungrouped keys' overflow. |
+| `group_of(key)` | The position of the key's group, from 0, or none. |
+| `report()` | This interval's places and events, for each group and for the ungrouped keys. |
 | `kept()`, `overshoot()` | This interval's volume, and what's still owed from earlier ones. |
 | `advance(now)` | Moves time on without an event, before you read rates after a silence. |
 
 A sampler is a plain value that uses no ports. To replay recorded events, pass a fixed start plus each event's offset as `now`. If one sampler feeds another, give them different salts and multiply the weights.
+
+## Groups
+Once the places are full, a new key goes to the overflow, however rare it is. A group can reserve room for the keys that matter, or fence in those that flood you. This does both, and `stet run demo/groups.stet` runs it:
+
+```stet
+import telemetry/sampler { Group, Sampler, Settings }
+
+fn main() {
+  groups: List<Group> = [
+    // Errors have places that no other key can take.
+    Group { suffix: " 500", places: 20 },
+
+    // One-off keys take no places at all, and are sampled as one.
+    Group { prefix: "GET /user/", places: 0 },
+  ]
+
+  start = Clock.monotonic()
+  var events = Sampler.new(Settings { target: 1000, interval: 30s, max_keys: 50, groups }, start)
+  for n in 0..600_000 {
+    key = if n % 20_000 == 19_999 {
+      "GET /page/{n / 20_000} 500"
+    } else if n % 2 == 0 {
+      "GET /user/{n} 200"
+    } else {
+      "GET /page/{n / 2 % 80} 200"
+    }
+
+    _ = events.sample(key, "trace-{n}", start + 300us * n)
+  }
+
+  names = ["errors", "users", "ungrouped"]
+  for position, row in events.report() {
+    room = "places taken: {row.places_taken}, overflowed: {row.overflowed}"
+    Console.print("{names[position]}: kept {row.kept} of {row.events} ({room})")
+  }
+}
+```
+```
+errors: kept 5 of 5 (places taken: 5, overflowed: 0)
+users: kept 20 of 50000 (places taken: 0, overflowed: 50000)
+ungrouped: kept 948 of 49995 (places taken: 50, overflowed: 18745)
+```
+
+- **Matching.** A key belongs to the first group whose `prefix` it begins with and whose `suffix` it ends with, byte for byte. Both are empty by default, an empty one always matches, and the two may overlap in the key. A group that an earlier one hides gets no keys. The groups are tried in order for each event, so a long list costs time.
+- **Places.** A group's `places` come on top of `max_keys`, and none is ever lent. Its keys that find no place share its own overflow, so a group with no places samples all its keys as one. **Keep all the places together well under the target.**
+- **One target.** A group gives room, and no better rate. All keys share one budget, for which each overflow competes as one key. Surges, silences and going back apply to all groups together, and an interval is empty only if no key at all had an event.
+
+`report()` has a row for each group, in order, and a last for the ungrouped keys. A group that's meant to reserve room needs more if its events overflow. Asking changes nothing, so call `advance` first after a silence.
+
+| Field | Meaning |
+|-|-|
+| `places_taken` | The places in use, including those kept from the last interval. |
+| `events` | The events counted in this interval, kept or not. |
+| `overflowed` | How many of those went to its overflow. |
+| `kept` | How many of its events were kept. These add up to `kept()`. |
+| `overflow_rate` | Its overflow's rate now. |
 
 ## How rates are set
 - **Estimates.** A key's estimate is its count in the last interval, or its count so far in this one if that's more.
@@ -50,7 +110,7 @@ A sampler is a plain value that uses no ports. To replay recorded events, pass a
 - **Going back.** Once a run has 100 events, a late `sample` or `advance` that's at least two intervals after the run's earliest time takes the sampler back. The current interval ends as an ordinary one, with its counts and overshoot carried over, and the new one is the interval on the original grid that holds that call's time. So the sampler recovers from a timestamp that's far ahead, or a clock that's set back.
 
 ## Limits
-- **The order of rates stops at the overflow.** A rare key in a busy overflow is thinned with the rest, and while a flood of one-off keys lasts, a rare key that's new, or that missed an interval in which others sent, seldom gets a place. A key that leaves the overflow starts as a new key does, so for an interval it can be thinned less than a rarer one.
+- **The order of rates stops at each overflow.** A rare key in a busy overflow is thinned with the rest, and while a flood of one-off keys lasts, a rare key that's new, or that missed an interval in which others sent, seldom gets a place, unless it's in another group than the flood. A key that leaves the overflow starts as a new key does, so for an interval it can be thinned less than a rarer one.
 - **The target wins over rare keys.** They're thinned too if they alone exceed the budget. Another key's surge lowers the budget for all, as overshoot does, so even rare keys that fit the target can be thinned then.
 - **Rates are whole and steady, even when that leaves volume under the target.** A steady 1,400 events under a target of 1,000 keep about 700.
 - **No shortfall is saved up.** A quiet night doesn't pay for a flood in the morning.
@@ -59,27 +119,30 @@ A sampler is a plain value that uses no ports. To replay recorded events, pass a
 - **An interval with even one event isn't empty.** One stray event between two batches replaces the first batch's counts, so the second is met as a surge of new keys, and can keep several times the target. Use an interval that's no shorter than the time between batches.
 
 ## What's proved
-These hold for every call that returns. A budget is rounded down, by less than a billionth of the target.
+These hold for every call that returns, with any groups. A key's places and overflow are its group's, and the ungrouped keys have theirs as a group does. A budget is rounded down, by less than a billionth of the target.
 - A kept event's weight is exactly the rate in force when it was judged, and that's the rate that was applied: at a rate of N, an event is kept if, and only if, its identifier's hash is in the lowest Nth of the range. So at a rate of 1 every event is kept.
 - An identifier that's kept at one rate is kept at every denser one, under any key and by any sampler with the same salt.
-- At every recalculation, in a surge, after a silence or on going back too, a key is thinned no more than one that has had as many events or more, both in this interval and in the last. Between recalculations the order is by estimates, which a surge may have raised above the counts. Events that go to the overflow are counted for it as a whole, and not for their own keys, so **the order stops at the overflow:**
+- At every recalculation, in a surge, after a silence or on going back too, a key is thinned no more than one that has had as many events or more, both in this interval and in the last, whichever groups they're in. Between recalculations the order is by estimates, which a surge may have raised above the counts. Events that go to the overflow are counted for it as a whole, and not for their own keys, so **the order stops at each overflow:**
   - A key in the overflow shares its rate, however rare or common the key is, and even if it had a place before.
   - A key that leaves the overflow starts from an estimate of 0, however much it sent. It's thinned as its events arrive, and until it has held a place for an interval, it can be thinned less than a rarer key.
 - When an interval with events ends, a key's estimate is what was counted under its own name, or the overflow's whole count if it's now in the overflow. Up to nine empty intervals in a row change no count, estimate or place, however many calls end them, and the tenth clears them all.
-- At all times, in a surge too, a key has a rate of 1 if its counts in this interval and the last are each within an even split of the budget. The split is among this interval's places or the last one's, whichever are more, and the overflow, whose keys go by its whole count. The budget is that of the latest recalculation, and a surge lowers it, so a key that was whole when the interval began can still be thinned.
+- At all times, in a surge too, a key has a rate of 1 if its counts in this interval and the last are each within an even split of the budget. The split is among the places of all groups in this interval or in the last, whichever are more, the ungrouped overflow, and each group's overflow that has had events in either. A key in an overflow goes by that overflow's whole count. The budget is that of the latest recalculation, and a surge lowers it, so a key that was whole when the interval began can still be thinned.
 - A key's rate is the densest that brings its estimate within the share. For the counts and the budget that it's given, the search for a share finds one whose planned volume is nearest the budget, of those from an even split up to twice the budget.
-- A surge's recalculation comes at the very event that passes the margin above, and at no other. It never loosens a rate. It raises an estimate to its projected pace, the overflow's too, unless the key has had no more than an even split of the target. An estimate goes higher only to match the pace of a key that has had no more events.
+- A surge's recalculation comes at the very event that passes the margin above, and at no other. It never loosens a rate. It raises an estimate to its projected pace, an overflow's too, unless the key has had no more than an even split of the target. An estimate goes higher only to match the pace of a key that has had no more events.
 - Every kept event is counted against the target, overshoot is carried over up to its limit, and any overshoot lowers the budget.
-- Counts are held for at most `max_keys` keys in this interval, and as many from the last. A key is in the overflow, and shares its rate, just when other keys hold every place.
+- A key's group is the first that it matches.
+- A group holds counts for at most its number of keys in this interval, and as many from the last. For the ungrouped keys, that's `max_keys`. Only a group's own keys hold its places, and a key is in its overflow, and shares that rate, just when other keys hold all of them.
+- Each event adds one to its own row's events, to `overflowed` if its key was in the overflow, and to `kept` if it was kept. It adds to no other row's counts, and all three restart with each interval. The rows' kept events add up to the sampler's, and a key in an overflow has its row's overflow rate.
 - A key takes a free place with its first event, and holds it for the interval. It keeps it for the next if, and only if, it had a place and events in both of the last two. No event loosens its own key's rate within an interval.
 - The sampler goes back just when the rule above says, and that ends exactly one interval. Intervals stay on their grid, and each new one holds the time of the call that began it.
 
 **Only tested:**
 - That volume ends up near the target, in a surge, in batches and after a bad time too.
 - That each recalculation fits the share to all the right estimates and the right budget, and measures each pace over the right events and time.
-- Which keys and rates `rates()` lists.
+- Which keys and rates `rates()` lists, and the rate that's reported for an overflow while no key is in it.
+- That a group which matches no key changes no answer.
 - That the hash spreads identifiers evenly over its range, so that weights add up to about the true count.
 
-Besides fixed cases, the tests compare the sampler's weights, estimates and rates with a plain model's, on generated streams that have surges, silences, late events, clocks that are set back and more keys than places.
+Besides fixed cases, the tests compare the sampler's weights, estimates, rates and reports with a plain model's, on generated streams that have groups, surges, silences, late events, clocks that are set back and more keys than places.
 
 **Checked at run time:** that settings are in range, and that counts and sums don't overflow.
