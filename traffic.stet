@@ -355,7 +355,11 @@ fn Traffic.clear(edit self) {
 }
 
 // Whether this interval has had any event, kept or not, in any group.
-pub fn Traffic.has_events(self) -> Bool { @pools.any(pool => pool.has_events()) }
+pub fn Traffic.has_events(self) -> Bool {
+  claim result == any pool in @pools { pool.events > 0 }
+
+  @pools.any(pool => pool.has_events())
+}
 
 // With no events, there's nothing but the last interval's counts to go by.
 proof fn all_start_afresh(traffic: Traffic) {
