@@ -13,8 +13,7 @@ Here and below, "the last interval" and "the last two" skip empty ones, until th
 8. The kept events in the report's rows add up to the sampler's, and asking for the report changes nothing.
 
 ## Other rules
-- A key belongs to the first group whose prefix it begins with and whose suffix it ends with. The two may overlap in the key.
-- All groups have one target, budget, share and overshoot, and each overflow competes for the budget as one key. A surge recalculates every group, and matches paces across them all.
+- A surge recalculates every group, and matches paces across all their keys and overflows.
 - An even split is among the taken places of all groups together, the ungrouped overflow, and each group's overflow that has had events in this interval or the last. A split of the budget goes by this interval's total of places or the last one's, whichever is more.
 - A group's places go to the first of its keys that arrive in an interval, except that a key which had a place and events in both of the last two intervals keeps its own. So if regular keys fill all of a group's places, its new ones stay in its overflow.
 - Intervals are laid end to end, in both directions, from the time that the sampler was made.
