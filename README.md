@@ -113,6 +113,7 @@ ungrouped: kept 948 of 49995 (places taken: 50, overflowed: 18745)
 - **The order of rates stops at each overflow.** A rare key in a busy overflow is thinned with the rest, and while a flood of one-off keys lasts, a rare key that's new, or that missed an interval in which others sent, seldom gets a place, unless it's in another group than the flood. A key that leaves the overflow starts as a new key does, so for an interval it can be thinned less than a rarer one.
 - **The target wins over rare keys.** They're thinned too if they alone exceed the budget. Another key's surge lowers the budget for all, as overshoot does, so even rare keys that fit the target can be thinned then.
 - **Rates are whole and steady, even when that leaves volume under the target.** A steady 1,400 events under a target of 1,000 keep about 700.
+- **Overshoot can linger while busy keys swap places.** If many of them move between the places and the overflow in every interval, each starts as a new key, so overshoot settles above zero and is never all paid back. Volume still holds at the target, but the budget is lower. Give the busy keys enough places to avoid it.
 - **No shortfall is saved up.** A quiet night doesn't pay for a flood in the morning.
 - **After a bad time, volume is low until the sampler goes back,** and rare keys may be thinned. That takes 100 events and two intervals, and starts again with each further bad time that isn't late.
 - **A long unbroken backlog of old events takes the sampler back too.** That costs extra volume, since each old interval gets a target of its own, and the return to the present counts as a silence.
