@@ -11,6 +11,9 @@ const max_targets_owed = 9
 pub type Ledger {
   pub readonly target: Target,
 
+  // The target of the intervals after this one. It differs only while a lower one is waiting.
+  pub readonly next_target: Target,
+
   // The events that have been kept in the current interval.
   pub readonly kept: Count = 0,
 
@@ -18,12 +21,20 @@ pub type Ledger {
   pub readonly overshoot: Count = 0,
 }
   claim @overshoot <= max_targets_owed * @target
+  claim @next_target <= @target
 
-pub fn Ledger.new(target: Target) -> Ledger { Ledger { target } }
+pub fn Ledger.new(target: Target) -> Ledger { Ledger { target, next_target: target } }
+
+// A higher target applies at once, and a lower one waits until the current interval ends.
+pub fn Ledger.set_target(edit self, target: Target) {
+  @target = max(@target, target)
+  @next_target = target
+}
 
 pub fn Ledger.add_kept(edit self) { @kept += 1 }
 
-// Closes the current interval, and any empty ones that followed it.
+// Closes the current interval under its own target, and any empty ones that followed it under the
+// next.
 pub fn Ledger.end_intervals(edit self, intervals: Count) {
   require intervals >= 1
 
@@ -31,8 +42,11 @@ pub fn Ledger.end_intervals(edit self, intervals: Count) {
   spec unpaid = old @overshoot + old @kept - old @target
   claim @overshoot == max(min(unpaid, 9 * @target) - (intervals - 1) * @target, 0)
   claim @kept == 0
+  claim @target == old @next_target and @next_target == @target
 
-  owed = min(i128(@overshoot) + @kept - @target, i128(@target) * max_targets_owed)
+  excess = i128(@overshoot) + @kept - @target
+  @target = @next_target
+  owed = min(excess, i128(@target) * max_targets_owed)
   @overshoot = Int(max(owed - i128(intervals - 1) * @target, 0))
   @kept = 0
 }
