@@ -1,5 +1,6 @@
 import sampler { Group, Sampler, Settings }
 import ./feed { at, interval }
+import ./stream { Stream }
 
 fn new_sampler(target: Int, max_keys: Int, groups: List<Group>) -> Sampler {
   Sampler.new(Settings { target, interval, max_keys, groups }, at(0s))
@@ -41,29 +42,6 @@ test "keys are matched by their bytes, and not by how they look" {
 const errors = Group { suffix: " 500", places: 1 }
 const e_keys = Group { prefix: "e", places: 1 }
 const u_keys = Group { prefix: "u", places: 0 }
-
-// A sampler whose identifiers are numbered in the order that they're sent.
-type Stream { events: Sampler, sent: Int = 0 }
-
-fn Stream.new(target: Int, max_keys: Int, groups: List<Group>) -> Stream {
-  Stream { events: new_sampler(target, max_keys, groups) }
-}
-
-// Sends each key its number of events, one key after another, and returns the weights.
-fn Stream.send(edit self, time: Duration, load: [(Str, Int)]) -> List<Int> {
-  var weights = List<Int>()
-  for (key, count) in load {
-    for _ in 0..count {
-      if @events.sample(key, "trace-{@sent}", at(time)) is some(weight) { weights.push(weight) }
-      @sent += 1
-    }
-  }
-
-  weights
-}
-
-// The key's estimate and its rate.
-fn Stream.standing(self, key: Str) -> (Int, Int) { (@events.estimate(key), @events.rate(key)) }
 
 fn Stream.rows(self) -> List<[Int; 5]> {
   @events.report().map(row => {
