@@ -147,7 +147,7 @@ pub spec fn Pool.has_place(self, key: Str) -> Bool { @current.has(key) }
 pub fn Pool.places_taken(self) -> Size { @current.size }
 
 // How many keys had a place and events in the last interval.
-pub spec fn Pool.last_places(self) -> Int { @previous.size }
+pub fn Pool.last_places(self) -> Size { @previous.size }
 
 // Whether only keys with more than `rare_limit` events have been given a pace.
 pub spec fn Pool.spares_rare_keys(self, rare_limit: Int) -> Bool {
@@ -270,6 +270,11 @@ pub fn Pool.forecast(self) -> List<Count> {
   claim result.size == @last_places() + Int(@is_overflow_in_use())
 
   @with_overflow(@previous.values())
+}
+
+// What competes for the budget when the target is raised.
+pub fn Pool.recent_estimates(self) -> List<Count> {
+  @with_overflow(@keys().map(key => @estimate(key)))
 }
 
 // Whether this interval has had any event, kept or not.

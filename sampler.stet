@@ -22,7 +22,7 @@ pub type Target = ledger.Target
 pub type Interval = Duration where it > 0s
 
 pub data Settings {
-  // How many events to keep in each interval, over all keys.
+  // How many events to keep in each interval, over all keys. `Sampler.set_target` changes it.
   target: Target,
   interval: Interval,
 
@@ -61,6 +61,9 @@ pub type Sampler {
   interval_start: MonotonicTime,
   latest: MonotonicTime,
   late_run: LateRun,
+
+  // These are of the last surge or the start of the interval. Raising the target doesn't move them,
+  // or a run of small raises could put off a surge for good.
   recalculated_at: MonotonicTime,
   kept_at_recalculation: Count = 0,
 }
@@ -406,6 +409,7 @@ pub fn Sampler.advance(edit self, now: MonotonicTime) {
   @recalculated_at = @interval_start
   @kept_at_recalculation = 0
   @ledger.end_intervals(intervals_ended)
+  @settings.target = @ledger.target
   counts = @traffic.end_intervals(intervals_ended)
   @share = shares.fit_share(counts, @ledger.budget())
 
@@ -418,6 +422,25 @@ pub fn Sampler.advance(edit self, now: MonotonicTime) {
   } by {
     shares.is_within_split(max(@estimate(key), 1) * shares.one_event, keys, budget)
   }
+}
+
+// Advances to `now`, and then asks for a new target, in place of any that's waiting. One that's
+// higher than the target in force applies at once, and a lower one when the current interval ends.
+pub fn Sampler.set_target(edit self, target: Target, now: MonotonicTime) {
+  @advance(now)
+  is_higher = target > @settings.target
+  @ledger.set_target(target)
+  @settings.target = @ledger.target
+  if is_higher { @loosen() }
+}
+
+// Recalculates the rates for a target that has just been raised.
+fn Sampler.loosen(edit self) {
+  budget = @ledger.budget()
+  fitted = shares.fit_share(@traffic.recent_estimates(), budget)
+
+  // The recent keys come from two intervals, so there may be more than an even split counts.
+  @share = max(@share, max(fitted, budget / @traffic.count_sharers()))
 }
 
 // Recalculates the rates ahead of the interval's end, from each key's pace since the last time.

@@ -125,12 +125,24 @@ pub spec fn Traffic.sharers(self) -> Int {
   max(@places_taken(), @last_places()) + @sharing_overflows()
 }
 
+pub fn Traffic.count_sharers(self) -> Int {
+  claim result == @sharers()
+
+  places = max(@pools.sum(pool => pool.places_taken()), @pools.sum(pool => pool.last_places()))
+  places + @count_sharing_overflows()
+}
+
+fn Traffic.count_sharing_overflows(self) -> Int {
+  claim result == @sharing_overflows()
+
+  @pools[..@groups.size].count(pool => pool.is_overflow_in_use()) + 1
+}
+
 fn Traffic.even_split(self, target: Count) -> Count {
   claim result == target / @current_sharers()
 
   places = @pools.sum(pool => pool.places_taken())
-  overflows = @pools[..@groups.size].count(pool => pool.is_overflow_in_use()) + 1
-  target / (places + overflows)
+  target / (places + @count_sharing_overflows())
 }
 
 // Whether only keys with more than an even split of `target` have been given a pace.
@@ -282,6 +294,11 @@ fn Traffic.forecast(self) -> List<Count> {
   }
 
   counts
+}
+
+// What competes for the budget when the target is raised.
+pub fn Traffic.recent_estimates(self) -> List<Count> {
+  @pools.flat_map(pool => pool.recent_estimates())
 }
 
 // Whether each overflow's estimate is just what it had counted in `ended`.

@@ -1,0 +1,172 @@
+import sampler { Group }
+import ./feed { Feed, at, interval, lucky_id }
+import ./stream { Stream }
+
+fn Stream.ask(edit self, target: Int, time: Duration) { @events.set_target(target, at(time)) }
+
+fn Stream.target(self) -> Int { @events.settings.target }
+
+fn Stream.rates(self, keys: [Str]) -> List<Int> { keys.map(key => @events.rate(key)) }
+
+// Ten intervals have paid back the first one's overshoot, and its counts are still remembered.
+fn rested() -> Stream {
+  var stream = Stream.new(100, groups: [Group { prefix: "u", places: 0 }])
+  _ = stream.send(0s, [("e", 10), ("a", 600), ("u1", 300)])
+  stream.events.advance(at(100s))
+  stream
+}
+
+test "a higher target fits the rates to the estimates at once" {
+  var stream = rested()
+  expect stream.rates(["e", "a", "u1"]) == [1, 13, 7]
+
+  stream.ask(310, 100s)
+  expect stream.target() == 310
+  expect ["e", "a", "u1"].map(key => stream.standing(key)) == [(10, 1), (600, 4), (300, 2)]
+}
+
+test "a raise makes no rate sparser, even where a new key has used up the budget" {
+  var stream = rested()
+  expect stream.send(101s, [("c", 40)]).size == 40
+  expect stream.rates(["e", "a", "u1", "c"]) == [1, 13, 7, 1]
+
+  report = stream.events.report()
+  stream.ask(101, 102s)
+  expect stream.rates(["e", "a", "u1", "c"]) == [1, 13, 7, 1] and stream.events.report() == report
+}
+
+fn overshoot_after_raise(time: Duration) -> Int {
+  var stream = Stream.new(100)
+  expect stream.send(0s, [("a", 110)]).size == 110
+  stream.ask(200, time)
+  stream.events.advance(at(10s))
+  stream.events.overshoot()
+}
+
+test overshoot_after_raise {
+  5s  => 0
+  10s => 10
+}
+
+test "a higher target goes for surges, and for settling the interval" {
+  var stream = Stream.new(100)
+  stream.ask(1000, 0s)
+  expect stream.send(0s, [("a", 1100)]) == List.filled(1100, 1)
+  stream.events.advance(at(10s))
+  expect stream.events.overshoot() == 100
+}
+
+test "a lower target waits until the interval ends" {
+  var stream = Stream.new(1000)
+  _ = stream.send(0s, [("e", 10), ("a", 600)])
+  stream.ask(100, 5s)
+  _ = stream.send(5s, [("b", 300)])
+  expect stream.target() == 1000 and stream.events.kept() == 910
+
+  stream.events.advance(at(10s))
+  expect stream.target() == 100 and stream.events.overshoot() == 0
+  expect stream.rates(["e", "a", "b"]) == [1, 13, 7]
+}
+
+fn overshoot_after_lowering(time: Duration) -> Int {
+  var stream = Stream.new(1000)
+  expect stream.send(0s, [("a", 1100)]).size == 1100
+  stream.ask(10, 5s)
+  stream.events.advance(at(time))
+  stream.events.overshoot()
+}
+
+test overshoot_after_lowering {
+  10s => 90
+  40s => 60
+}
+
+// The target just after the second call, and when the interval has ended.
+fn targets_after_second_call(target: Int) -> (Int, Int) {
+  var stream = Stream.new(100)
+  stream.ask(10, 1s)
+  stream.ask(target, 2s)
+  at_once = stream.target()
+  stream.events.advance(at(10s))
+  (at_once, stream.target())
+}
+
+test targets_after_second_call {
+  50  => (100, 50)
+  100 => (100, 100)
+  200 => (200, 200)
+}
+
+test "going back brings in a lower target" {
+  var stream = Stream.new(1000)
+  stream.events.advance(at(1000s))
+  _ = stream.send(5s, [("a", 100)])
+  stream.ask(10, 6s)
+  expect stream.target() == 1000
+
+  stream.events.advance(at(25s))
+  expect stream.target() == 10 and stream.events.overshoot() == 0 and stream.events.rate("a") == 10
+}
+
+test "higher and lower go by the target that the call's own advance leaves" {
+  var stream = Stream.new(100)
+  stream.ask(10, 1s)
+  stream.ask(50, 10s)
+  expect stream.target() == 50
+}
+
+test "a raise's budget allows for overshoot" {
+  var stream = Stream.new(100)
+  for _ in 0..300 { _ = stream.events.sample("a", lucky_id, at(0s)) }
+
+  // The budget is 200² / (200 + 200), or 100 events.
+  stream.ask(200, 10s)
+  expect stream.events.overshoot() == 200 and stream.standing("a") == (300, 3)
+}
+
+test "a raise keeps an even split whole, even if the last interval's keys haven't come back" {
+  var stream = Stream.new(60)
+  _ = stream.send(0s, [("a", 90), ("b", 90), ("c", 90)])
+  _ = stream.send(100s, [("d", 25), ("e", 25)])
+  expect stream.standing("d") == (25, 2)
+
+  // The split is among three places and the overflow, though five keys are recent.
+  stream.ask(100, 100s)
+  expect stream.rates(["d", "e"]) == [1, 1]
+}
+
+test "a raise at every event doesn't put off a surge" {
+  var stream = Stream.new(10_000)
+  _ = stream.send(0s, [("a", 11_000)])
+  for n in 1..=500 {
+    stream.ask(10_000 + n, 0s)
+    _ = stream.send(0s, [("a", 2)])
+  }
+
+  expect stream.events.estimate("a") > 12_000
+}
+
+test "volume follows the target up and back down, with no interval to relearn the counts" {
+  var run = Feed.new(Stream.new(1000).events.settings)
+  load: List<(Text, Int)> = [("ok", 50_000), ("error", 5)]
+  for _ in 0..6 { _ = run.run_interval(load) }
+
+  // Each is the target that's asked for as an interval begins, and the one that's then in force.
+  for (asked, target) in [(5000, 5000), (1000, 5000), (1000, 1000), (1000, 1000)] {
+    run.sampler.set_target(asked, at(interval * run.intervals))
+    budget = target * target / (target + run.sampler.overshoot())
+    expect budget >= target * 4 / 5
+    expect (run.run_interval(load).size - budget).abs() <= budget / 10
+  }
+}
+
+test "the ends of the range of targets work" {
+  var stream = Stream.new(1)
+  _ = stream.send(0s, [("a", 100)])
+  stream.ask(Int.max_value(), 10s)
+  expect stream.send(10s, [("a", 100)]) == List.filled(100, 1)
+
+  stream.ask(1, 10s)
+  stream.events.advance(at(20s))
+  expect stream.events.overshoot() == 0 and stream.standing("a") == (100, 100)
+}
