@@ -40,3 +40,23 @@ pub fn highest_by_count(keys: [Projection]) -> Map<Count, Count> {
 
   paces
 }
+
+// A key's events in this interval and in the last, and its estimate.
+pub data Standing { count: Count, last: Count, estimate: Count }
+
+// For each key, the lowest estimate of any that has had as many events or more in both intervals.
+// A key can overtake another after a surge, and this restores their order without thinning either.
+pub fn lowest_by_standing(keys: [Standing]) -> Map<Standing, Count> {
+  // Each is compared with every other, but it takes many events to make many that differ.
+  distinct = Set.of(keys).into_list()
+  Map.of(distinct, key => (key, lowest_of_commoner(key, distinct)))
+}
+
+fn lowest_of_commoner(key: Standing, keys: [Standing]) -> Count {
+  var lowest = key.estimate
+  for other in keys {
+    if key.count <= other.count and key.last <= other.last { lowest = min(lowest, other.estimate) }
+  }
+
+  lowest
+}

@@ -1,7 +1,7 @@
 // Counts each key's events, and estimates from those counts how many it sends in an interval. A
 // pool has places for only so many keys, and the rest are counted together as its overflow.
 
-import ./paces { Projection }
+import ./paces { Projection, Standing }
 import ./shares { Count }
 
 // Events that arrive together have no pace to measure, so none is taken to last under 1/32 of an
@@ -43,6 +43,14 @@ fn Tally.project(self, window: Duration, interval: Duration, rare_limit: Count) 
   }
 
   Projection { count: @seen, pace: if @seen > rare_limit { max(@pace, at_pace) } else { @pace } }
+}
+
+fn Tally.standing(self) -> Standing {
+  Standing { count: @seen, last: @last, estimate: @estimate() }
+}
+
+fn Tally.limit_pace(edit self, limits: Map<Standing, Count>, rare_limit: Count) {
+  @pace = if @seen > rare_limit { min(@pace, limits[@standing()]) } else { 0 }
 }
 
 // The last interval's counts are apart from the places, so that a key which never comes back
@@ -256,6 +264,20 @@ pub fn Pool.set_paces(edit self, pace_by_count: Map<Count, Count>) {
   }
 
   @overflow = Tally { ..@overflow, recent: 0, pace: pace_by_count[@overflow.seen] }
+}
+
+// The standing of each key that has a place, and of the overflow.
+pub fn Pool.standings(self) -> List<Standing> {
+  var standings = @current.map((_, tally) => tally.standing())
+  standings.push(@overflow.standing())
+  standings
+}
+
+// Holds each pace to the limit for its key's standing, and drops it if the key has had no more than
+// `rare_limit` events.
+pub fn Pool.limit_paces(edit self, limits: Map<Standing, Count>, rare_limit: Count) {
+  for _, edit tally in @current { tally.limit_pace(limits, rare_limit) }
+  @overflow.limit_pace(limits, rare_limit)
 }
 
 // What competes for the budget in a surge.

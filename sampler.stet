@@ -436,6 +436,7 @@ pub fn Sampler.set_target(edit self, target: Target, now: MonotonicTime) {
 
 // Recalculates the rates for a target that has just been raised.
 fn Sampler.loosen(edit self) {
+  @traffic.relax_paces(@settings.target)
   budget = @ledger.budget()
   fitted = shares.fit_share(@traffic.recent_estimates(), budget)
 

@@ -266,6 +266,14 @@ fn Traffic.set_paces(edit self, pace_by_count: Map<Count, Count>) {
   for edit pool in @pools { pool.set_paces(pace_by_count) }
 }
 
+// Takes back the paces that a higher `target` can't keep: that of a key which has had no more than
+// an even split of it, and whatever puts a key's estimate above a commoner key's.
+pub fn Traffic.relax_paces(edit self, target: Count) {
+  limits = paces.lowest_by_standing(@pools.flat_map(pool => pool.standings()))
+  even_split = @even_split(target)
+  for edit pool in @pools { pool.limit_paces(limits, even_split) }
+}
+
 // What competes for the budget in a surge.
 fn Traffic.estimates(self) -> List<Count> {
   claim result.size <= @current_sharers()

@@ -170,3 +170,38 @@ test "the ends of the range of targets work" {
   stream.events.advance(at(20s))
   expect stream.events.overshoot() == 0 and stream.standing("a") == (100, 100)
 }
+
+// The last of these 91 events sets off a surge, which projects ten times each key's count.
+fn after_surge(load: [(Str, Int)]) -> Stream {
+  var stream = Stream.new(80, groups: [Group { prefix: "u", places: 0 }])
+  expect stream.send(1s, load).size == 91
+  stream
+}
+
+test "a raise fits a surge's estimates, to a budget that the surge no longer lowers" {
+  var stream = after_surge([("a", 91)])
+  stream.ask(80, 1s)
+  expect stream.standing("a") == (910, 24)
+  stream.ask(130, 1s)
+  expect stream.standing("a") == (910, 7)
+}
+
+test "a raise keeps a key whole that's rare under the new target, whatever pace it was given" {
+  key: Str = each("b", "u1")
+  var stream = after_surge([(key, 30), ("a", 61)])
+  expect stream.events.estimate(key) == 300
+  stream.ask(90, 1s)
+  expect stream.standing(key) == (30, 1) and stream.events.estimate("a") == 610
+}
+
+test "a raise doesn't leave a short burst thinned more than a key that has since sent more" {
+  key: Str = each("a", "u1")
+  var stream = after_surge([(key, 91)])
+  _ = stream.send(1s, [("b", 100)])
+  expect stream.events.estimate(key) == 910 and stream.events.estimate("b") == 576
+
+  before = stream.events.rate("b")
+  stream.ask(81, 1s)
+  expect stream.events.estimate(key) == 576 and stream.events.estimate("b") == 576
+  expect stream.events.rate(key) <= stream.events.rate("b") <= before
+}
