@@ -1,7 +1,7 @@
 // Runs the sampler beside the model, on generated streams that may have more keys than places.
 
 import random
-import sampler { Group, Sampler, Settings }
+import sampler { Group, ReportRow, Sampler, Settings }
 import ./feed { at, interval, lucky_id }
 import ./model { Model }
 
@@ -20,6 +20,7 @@ type Step =
   | set_back(u8)
   | advance
   | next_interval
+  | set_target(SmallTarget)
 
 type Pair { events: Sampler, model: Model, now: Duration = 0s, sent: Int = 0 }
 
@@ -42,6 +43,7 @@ fn Pair.run(edit self, step: Step) {
       @now = @now.round_down(interval) + interval
       @advance()
     }
+    :set_target(target) => @set_target(target)
   }
 
   @expect_agreement()
@@ -54,6 +56,26 @@ fn Pair.advance(edit self) {
   if @model.recalculation.since.is_empty() { @expect_rates_in_order() }
 }
 
+// The rules for a new target go by the sampler's own answers, and not by the model's.
+fn Pair.set_target(edit self, target: SmallTarget) {
+  var before = copy @events
+  before.advance(at(@now))
+  @events.set_target(target, at(@now))
+  @model.set_target(target, @now)
+
+  is_raise = target > before.settings.target
+  if is_raise { @expect_rates_in_order() }
+  expect @events.kept() == before.kept() and @events.overshoot() == before.overshoot()
+  for position, row in before.report() {
+    expect ReportRow { ..@events.report()[position], overflow_rate: row.overflow_rate } == row
+  }
+
+  for kind in Kind.all {
+    (rate, earlier) = (@events.rate(kind.name), before.rate(kind.name))
+    expect if is_raise { rate <= earlier } else { rate == earlier }
+  }
+}
+
 fn Pair.send(edit self, kind: Kind, id: Str, time: Duration) {
   @model.advance(time)
   weight = @model.weight(kind.name, id)
@@ -64,6 +86,7 @@ fn Pair.send(edit self, kind: Kind, id: Str, time: Duration) {
 }
 
 fn Pair.expect_agreement(self) {
+  expect @events.settings == @model.settings
   expect @events.kept() == @model.current.kept_keys.size and @events.overshoot() == @model.overshoot
   expect @events.overflow_rate() == @model.rate(:overflow(none))
   expect @events.report() == @model.report()
@@ -85,7 +108,7 @@ fn Pair.expect_agreement(self) {
 // This uses just the model's counts, so it doesn't rely on how either of them sets a rate.
 fn Pair.expect_rare_keys_spared(self) {
   target = @model.settings.target
-  budget = target * target / (target + @model.overshoot + @model.recalculation.kept)
+  budget = target * target / (target + @model.overshoot + @model.kept_in_budget)
   places = max(@model.last.places.size, @model.current.places.size)
   even_split = budget / (places + @model.sharing_overflows())
   for kind in Kind.all {
@@ -99,9 +122,7 @@ fn Pair.expect_rates_in_order(self) {
   for kind in Kind.all {
     for other in Kind.all {
       (a, b) = (@model.counter(kind.name), @model.counter(other.name))
-      is_no_commoner = @model.current.count(a) <= @model.current.count(b)
-        and @model.last.count(a) <= @model.last.count(b)
-      if is_no_commoner { expect @events.rate(kind.name) <= @events.rate(other.name) }
+      if @model.is_no_commoner(a, b) { expect @events.rate(kind.name) <= @events.rate(other.name) }
     }
   }
 }
@@ -284,5 +305,55 @@ test "groups that match no key change no answer" {
       expect grouped.events.estimate(kind.name) == plain.events.estimate(kind.name)
       expect grouped.events.rate(kind.name) == plain.events.rate(kind.name)
     }
+  }
+}
+
+test "they agree on a long stream whose target keeps changing" {
+  groups: List<Group> = [Group { suffix: "error", places: each(0, 1) }]
+  var pair = Pair.new(20, each(1, 3), groups), rng = random.new(1)
+  var relaxed = 0, loosened = 0, cut = 0, lowered_going_back = 0
+  for n in 0..6000 {
+    target = pair.model.settings.target
+    step = match (rng.below(12), n / 500 % 3) {
+      (0, _) => Step.set_target(1 + rng.below(30))
+      (1, _) => :set_target(min(target + rng.below(20), 200))
+      (_, 0) => busy_step(edit rng)
+      (_, 1) => unsteady_step(edit rng)
+      else => sparse_step(edit rng)
+    }
+
+    before = pair.model
+    pair.run(step)
+    after = pair.model
+    if step is :set_target(_) and after.start == before.start {
+      relaxed += Int(after.current.paces.values().sum() < before.current.paces.values().sum())
+      loosened += Int(after.share > before.share)
+    }
+
+    if after.settings.target < target {
+      cut += Int(after.overshoot == 9 * after.settings.target)
+      lowered_going_back += Int(after.start < before.start)
+    }
+  }
+
+  expect relaxed >= 10 and loosened >= 10 and cut >= 3 and lowered_going_back >= 3
+}
+
+test "a lower target changes no answer while it waits, or once it's canceled" {
+  target: SmallTarget = each(8, 60)
+  var plain = Pair.new(target, 3), asking = Pair.new(target, 3), rng = random.new(1)
+  for _ in 0..1000 {
+    step = busy_step(edit rng)
+    if step is :send(_, _) | :repeat(_, _) {
+      plain.run(:advance)
+      asking.run(:set_target(1))
+    }
+
+    plain.run(step)
+    asking.run(step)
+    expect asking.events.settings == plain.events.settings
+    expect asking.events.report() == plain.events.report()
+    expect asking.events.rates() == plain.events.rates()
+    if step is :send(_, _) | :repeat(_, _) { asking.run(:set_target(target)) }
   }
 }

@@ -22,13 +22,17 @@ pub data Period {
 
 pub fn Period.count(self, counter: Counter) -> Int { @counts.get(counter) else 0 }
 
-// The latest recalculation, and the events that have come since.
+// The latest surge or start of an interval, and the events that have come since.
 pub data Recalculation { time: Duration = 0s, kept: Int = 0, since: Map<Counter, Int> = Map() }
 
 pub data Model {
   settings: Settings,
   share: Int,
   overshoot: Int = 0,
+  waiting_target: Int? = none,
+
+  // What the latest recalculation's budget counted as overshoot, of this interval's volume.
+  kept_in_budget: Int = 0,
   latest: Duration = 0s,
   start: Duration = 0s,
   current: Period = Period {},
@@ -116,9 +120,42 @@ pub fn Model.weight(self, key: Str, id: Str) -> Int? {
   if ((i128(siphash.siphash(@settings.salt, id)) * rate) >> 64) == 0 { rate } else { none }
 }
 
-fn Model.budget(self) -> Int {
+fn Model.budget(self, kept: Int = 0) -> Int {
   target = @settings.target
-  target * (target * one_event / (target + @overshoot + @recalculation.kept))
+  target * (target * one_event / (target + @overshoot + kept))
+}
+
+pub fn Model.set_target(edit self, target: Int, now: Duration) {
+  @advance(now)
+  @waiting_target = if target < @settings.target { target } else { none }
+  if target <= @settings.target { return }
+
+  @settings.target = target
+  var recent = Set.of(@current.counts.keys() + @last.counts.keys()).into_list()
+  recent.retain(counter => counter is not :own(key) or @counter(key) == counter)
+
+  ways = @current.places.size + @sharing_overflows()
+  for counter in recent {
+    if @current.count(counter) * ways <= target { @current.paces[counter] = 0 }
+  }
+
+  for counter in recent {
+    for other in recent {
+      if @is_no_commoner(counter, other) and @estimate(counter) > @estimate(other) {
+        @current.paces[counter] = @estimate(other)
+      }
+    }
+  }
+
+  @kept_in_budget = 0
+  last_places = @last.counts.count((counter, _) => counter is :own(_))
+  even_split = @budget() / (max(last_places, @current.places.size) + @sharing_overflows())
+  fitted = fit_share(recent.map(counter => @estimate(counter)), @budget())
+  @share = max(@share, max(fitted, even_split))
+}
+
+pub fn Model.is_no_commoner(self, a: Counter, b: Counter) -> Bool {
+  @current.count(a) <= @current.count(b) and @last.count(a) <= @last.count(b)
 }
 
 // Ends the intervals one at a time, even the empty ones.
@@ -140,6 +177,11 @@ fn Model.end_interval(edit self, next_start: Duration) {
   @start = next_start
   @overshoot =
     (@overshoot + @current.kept_keys.size - @settings.target).clamp(0, 9 * @settings.target)
+  if @waiting_target.take() is some(target) {
+    @settings.target = target
+    @overshoot = min(@overshoot, 9 * target)
+  }
+
   if @current.counts.is_empty() {
     @empty_intervals += 1
     if @empty_intervals == 10 {
@@ -156,6 +198,7 @@ fn Model.end_interval(edit self, next_start: Duration) {
   }
 
   @recalculation = Recalculation { time: @start }
+  @kept_in_budget = 0
   @share = fit_share(@last.counts.values(), @budget())
 }
 
@@ -195,7 +238,9 @@ fn Model.tighten(edit self) {
   }
 
   @recalculation = Recalculation { time: @latest, kept: @current.kept_keys.size }
-  @share = min(@share, fit_share(counters.map(counter => @estimate(counter)), @budget()))
+  @kept_in_budget = @current.kept_keys.size
+  estimates = counters.map(counter => @estimate(counter))
+  @share = min(@share, fit_share(estimates, @budget(@kept_in_budget)))
 }
 
 fn rate_for(count: Int, share: Int) -> Int { max((count * one_event).ceil_div(share), 1) }
