@@ -47,15 +47,22 @@ pub data Standing { count: Count, last: Count, estimate: Count }
 // For each key, the lowest estimate of any that has had as many events or more in both intervals.
 // A key can overtake another after a surge, and this restores their order without thinning either.
 pub fn lowest_by_standing(keys: [Standing]) -> Map<Standing, Count> {
-  // Each is compared with every other, but it takes many events to make many that differ.
-  distinct = Set.of(keys).into_list()
-  Map.of(distinct, key => (key, lowest_of_commoner(key, distinct)))
+  // Commoner keys come first, so each key need only look at one estimate for each last count.
+  sorted = Set.of(keys).into_list().sorted_by(key => (-key.count, -key.last, key.estimate))
+  var limits = Map<Standing, Count>(), lowest_by_last = Map<Count, Count>()
+  for key in sorted {
+    lowest = lowest_from(key, lowest_by_last)
+    lowest_by_last[key.last] = lowest
+    limits[key] = lowest
+  }
+
+  limits
 }
 
-fn lowest_of_commoner(key: Standing, keys: [Standing]) -> Count {
+fn lowest_from(key: Standing, lowest_by_last: Map<Count, Count>) -> Count {
   var lowest = key.estimate
-  for other in keys {
-    if key.count <= other.count and key.last <= other.last { lowest = min(lowest, other.estimate) }
+  for last, estimate in lowest_by_last {
+    if key.last <= last { lowest = min(lowest, estimate) }
   }
 
   lowest
