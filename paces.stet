@@ -44,13 +44,43 @@ pub fn highest_by_count(keys: [Projection]) -> Map<Count, Count> {
 // A key's events in this interval and in the last, and its estimate.
 pub data Standing { count: Count, last: Count, estimate: Count }
 
+spec fn Standing.is_no_commoner(self, other: Standing) -> Bool {
+  @count <= other.count and @last <= other.last
+}
+
 // For each key, the lowest estimate of any that has had as many events or more in both intervals.
 // A key can overtake another after a surge, and this restores their order without thinning either.
 pub fn lowest_by_standing(keys: [Standing]) -> Map<Standing, Count> {
+  claim every key in keys { result.has(key) }
+  claim every key, limit in result {
+    every other in keys {
+      if key.is_no_commoner(other) { limit <= other.estimate }
+    }
+  }
+
+  claim every key, limit in result { limit <= key.estimate }
+  claim every key, limit in result {
+    every other, other_limit in result {
+      if key.is_no_commoner(other) { limit <= other_limit }
+    }
+  }
+
+  claim every key, limit in result {
+    any other in keys { key.is_no_commoner(other) and limit == other.estimate }
+  }
+
   // Commoner keys come first, so each key need only look at one estimate for each last count.
   sorted = Set.of(keys).into_list().sorted_by(key => (-key.count, -key.last, key.estimate))
   var limits = Map<Standing, Count>(), lowest_by_last = Map<Count, Count>()
-  for key in sorted {
+  for i, key in sorted {
+    invariant every done in sorted[..i] {
+      limits.has(done) and lowest_by_last.get(done.last) is some(low) and low <= done.estimate
+    }
+
+    invariant every last, estimate in lowest_by_last {
+      any done in sorted[..i] { last <= done.last and estimate == done.estimate }
+    }
+
     lowest = lowest_from(key, lowest_by_last)
     lowest_by_last[key.last] = lowest
     limits[key] = lowest
@@ -60,6 +90,11 @@ pub fn lowest_by_standing(keys: [Standing]) -> Map<Standing, Count> {
 }
 
 fn lowest_from(key: Standing, lowest_by_last: Map<Count, Count>) -> Count {
+  claim result <= key.estimate
+  claim every last, estimate in lowest_by_last { last < key.last or result <= estimate }
+  claim result == key.estimate
+    or any last, estimate in lowest_by_last { key.last <= last and result == estimate }
+
   var lowest = key.estimate
   for last, estimate in lowest_by_last {
     if key.last <= last { lowest = min(lowest, estimate) }

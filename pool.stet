@@ -49,8 +49,18 @@ fn Tally.standing(self) -> Standing {
   Standing { count: @seen, last: @last, estimate: @estimate() }
 }
 
-fn Tally.limit_pace(edit self, limits: Map<Standing, Count>, rare_limit: Count) {
-  @pace = if @seen > rare_limit { min(@pace, limits[@standing()]) } else { 0 }
+spec fn Tally.is_limited(self, was: Tally, limits: Map<Standing, Count>, rare_limit: Int) -> Bool {
+  limit = if was.seen > rare_limit { limits.get(was.standing()) else 0 } else { 0 }
+  @last == was.last
+    and @seen == was.seen
+    and @recent == was.recent
+    and @pace == min(was.pace, limit)
+}
+
+fn Tally.limited(self, limits: Map<Standing, Count>, rare_limit: Count) -> Tally {
+  claim result.is_limited(self, limits, rare_limit)
+
+  Tally { ..self, pace: if @seen > rare_limit { min(@pace, limits[@standing()]) } else { 0 } }
 }
 
 // The last interval's counts are apart from the places, so that a key which never comes back
@@ -266,18 +276,49 @@ pub fn Pool.set_paces(edit self, pace_by_count: Map<Count, Count>) {
   @overflow = Tally { ..@overflow, recent: 0, pace: pace_by_count[@overflow.seen] }
 }
 
+// The key's standing, or the whole overflow's if the key is in it.
+pub spec fn Pool.standing(self, key: Str) -> Standing {
+  Standing { count: @count(key), last: @last_count(key), estimate: @estimate(key) }
+}
+
 // The standing of each key that has a place, and of the overflow.
 pub fn Pool.standings(self) -> List<Standing> {
+  claim every key: Text { @count(key) == 0 or result.has(@standing(key)) }
+
   var standings = @current.map((_, tally) => tally.standing())
   standings.push(@overflow.standing())
   standings
 }
 
+// Whether this pool is `before`, but with its paces limited.
+pub spec fn Pool.has_limited_paces(
+  self,
+  limits: Map<Standing, Count>,
+  rare_limit: Int,
+  before: Pool,
+) -> Bool {
+  @has_same_counts_as(before) and @spares_rare_keys(rare_limit) and every key: Text {
+    limit = if @count(key) > rare_limit { limits.get(before.standing(key)) else 0 } else { 0 }
+    @recent(key) == before.recent(key)
+      and @estimate(key) == max(@need(key), min(before.estimate(key), limit))
+  }
+}
+
 // Holds each pace to the limit for its key's standing, and drops it if the key has had no more than
 // `rare_limit` events.
 pub fn Pool.limit_paces(edit self, limits: Map<Standing, Count>, rare_limit: Count) {
-  for _, edit tally in @current { tally.limit_pace(limits, rare_limit) }
-  @overflow.limit_pace(limits, rare_limit)
+  claim @has_limited_paces(limits, rare_limit, old self)
+
+  for _, edit tally in @current {
+    invariant every key, now in @current {
+      (old @current).get(key) is some(was)
+        and if _rest.has(key) { now == was } else { now.is_limited(was, limits, rare_limit) }
+    }
+
+    tally = tally.limited(limits, rare_limit)
+  }
+
+  @overflow = @overflow.limited(limits, rare_limit)
 }
 
 // What competes for the budget in a surge.

@@ -66,10 +66,13 @@ pub type Sampler {
   // or a run of small raises could put off a surge for good.
   recalculated_at: MonotonicTime,
   kept_at_recalculation: Count = 0,
+
+  // How much of this interval's volume the latest recalculation's budget counted as overshoot.
+  kept_in_budget: ProofOnly<Count> = proof_only(0),
 }
   claim @ledger.target == @settings.target and @traffic.groups == @settings.groups
   claim @traffic.ungrouped().max_keys == @settings.max_keys
-  claim @kept_at_recalculation <= @ledger.kept
+  claim @kept_in_budget <= @kept_at_recalculation <= @ledger.kept
   claim @ledger.kept == @traffic.kept()
   claim @interval_start <= @latest
   // Together, these keep a rare key whole at all times.
@@ -78,7 +81,7 @@ pub type Sampler {
 
 // An even split of the latest recalculation's budget, as a Volume.
 spec fn Sampler.even_split(self) -> Int {
-  @ledger.budget_after(@kept_at_recalculation) / @traffic.sharers()
+  @ledger.budget_after(@kept_in_budget) / @traffic.sharers()
 }
 
 // What every recalculation has to leave true. It goes by the events that were counted, since the
@@ -128,6 +131,7 @@ pub fn Sampler.new(settings: Settings, now: MonotonicTime) -> Sampler {
   claim result.settings == settings and result.kept() == 0 and result.overshoot() == 0
   claim every key: Text { result.estimate(key) == 0 and result.rate(key) == 1 }
   claim every pool in result.traffic.pools { pool.events == 0 and pool.places_taken() == 0 }
+  claim result.ledger.next_target == settings.target
   claim result.interval_start == now and result.late_run.events == 0
 
   unspent = Ledger.new(settings.target)
@@ -175,13 +179,16 @@ pub fn Sampler.sample(edit self, key: Str, id: [u8], now: MonotonicTime) -> Rate
   claim @rate(key) >= rate
 
   claim @kept() == before.kept() + Int(result is not none) and @overshoot() == before.overshoot()
+  claim @settings == before.settings and @ledger.next_target == before.ledger.next_target
 
   // Rates are recalculated early at the very event that makes a surge, and at no other.
   spec earlier = before.kept_at_recalculation
   claim if result is not none and @ledger.is_surging(earlier) {
-    @kept_at_recalculation == @kept() and @traffic.recent(key) == 0
+    @kept_at_recalculation == @kept() and @kept_in_budget == @kept() and @traffic.recent(key) == 0
   } else {
-    @kept_at_recalculation == earlier and @share == before.share
+    @kept_at_recalculation == earlier
+      and @kept_in_budget == before.kept_in_budget
+      and @share == before.share
   }
 
   claim if @kept_at_recalculation != earlier { @has_rates_in_order() }
@@ -198,7 +205,7 @@ pub fn Sampler.sample(edit self, key: Str, id: [u8], now: MonotonicTime) -> Rate
   @advance(now)
   if now < @interval_start { @late_run.add(now) }
   weight = draws.judge(id, @rate(key), @settings.salt)
-  spec budget = @ledger.budget_after(@kept_at_recalculation)
+  spec budget = @ledger.budget_after(@kept_in_budget)
   spec keys = @traffic.sharers()
   @traffic.add(key, is_kept: weight is not none)
   proof shares.split_shrinks(budget, budget, @traffic.sharers(), keys)
@@ -296,10 +303,14 @@ pub fn Sampler.advance(edit self, now: MonotonicTime) {
   spec silence = if had_events { ended - 1 } else { (old @traffic).empty_intervals + ended }
   spec has_new_counts = ended >= 1 and had_events and silence <= 9
   spec keys = if had_events { (old @traffic).current_sharers() } else { (old @traffic).sharers() }
-  spec target = (old @settings).target
-  spec unpaid = (old self).overshoot() + (old self).kept() - target
 
-  claim @settings == old @settings and now - @interval_start < @settings.interval
+  // The interval is settled under its own target, and then one that was waiting takes over.
+  spec unpaid = (old self).overshoot() + (old self).kept() - (old @settings).target
+  spec target = (old @ledger).next_target
+  claim if ended >= 1 { @settings == Settings { ..old @settings, target } }
+  claim @ledger.next_target == target
+
+  claim now - @interval_start < @settings.interval
   claim if ended < 1 {
     identical(self, Sampler { ..old self, latest: @latest, late_run: @late_run })
   }
@@ -408,6 +419,7 @@ pub fn Sampler.advance(edit self, now: MonotonicTime) {
   @latest = now
   @recalculated_at = @interval_start
   @kept_at_recalculation = 0
+  @kept_in_budget = proof_only(0)
   @ledger.end_intervals(intervals_ended)
   @settings.target = @ledger.target
   counts = @traffic.end_intervals(intervals_ended)
@@ -427,21 +439,58 @@ pub fn Sampler.advance(edit self, now: MonotonicTime) {
 // Advances to `now`, and then asks for a new target, in place of any that's waiting. One that's
 // higher than the target in force applies at once, and a lower one when the current interval ends.
 pub fn Sampler.set_target(edit self, target: Target, now: MonotonicTime) {
+  spec before = advanced(old self, now)
+  spec is_raise = target > before.settings.target
+  claim @settings == if is_raise { Settings { ..before.settings, target } } else { before.settings }
+  claim @ledger.next_target == target
+
+  // Beyond its advance, it changes no count of events, no place and no overshoot.
+  claim @traffic.has_same_counts_as(before.traffic)
+  claim @traffic.empty_intervals == before.traffic.empty_intervals
+  claim @kept() == before.kept() and @overshoot() == before.overshoot()
+
+  // It doesn't move the interval, or what the next surge is measured from.
+  claim @interval_start == before.interval_start and @late_run == before.late_run
+  claim @recalculated_at == before.recalculated_at and @latest == before.latest
+  claim @kept_at_recalculation == before.kept_at_recalculation
+  claim every key: Text { @traffic.recent(key) == before.traffic.recent(key) }
+
+  // Nobody who asks for more detail gets less, and a raise is a recalculation like any other.
+  claim every key: Text { @rate(key) <= before.rate(key) }
+  claim if is_raise { @has_rates_in_order() and @kept_in_budget == 0 }
+
+  // Any other target is only noted.
+  claim if not is_raise { identical(self, Sampler { ..before, ledger: @ledger }) }
+
   @advance(now)
-  is_higher = target > @settings.target
-  @ledger.set_target(target)
-  @settings.target = @ledger.target
-  if is_higher { @loosen() }
+  if target > @settings.target { @raise_target(target) } else { @ledger.set_target(target) }
 }
 
-// Recalculates the rates for a target that has just been raised.
-fn Sampler.loosen(edit self) {
-  @traffic.relax_paces(@settings.target)
+// Puts a higher target in force, and recalculates the rates for it.
+fn Sampler.raise_target(edit self, target: Target) {
+  proved require target > @settings.target
+
+  claim @has_rates_in_order()
+  claim every key: Text { @rate(key) <= (old self).rate(key) }
+
+  @ledger.set_target(target)
+  @settings.target = target
+  @kept_in_budget = proof_only(0)
+  @traffic.relax_paces(target)
   budget = @ledger.budget()
   fitted = shares.fit_share(@traffic.recent_estimates(), budget)
 
   // The recent keys come from two intervals, so there may be more than an even split counts.
   @share = max(@share, max(fitted, budget / @traffic.count_sharers()))
+
+  prove every key: Text { @rate(key) <= (old self).rate(key) } by {
+    shares.rarer_is_never_thinned_more(
+      max(@estimate(key), 1),
+      max((old self).estimate(key), 1),
+      @share,
+    )
+    shares.larger_share_thins_less(max((old self).estimate(key), 1), old @share, @share)
+  }
 }
 
 // Recalculates the rates ahead of the interval's end, from each key's pace since the last time.
@@ -464,14 +513,16 @@ fn Sampler.tighten(edit self) {
   claim every key: Text { @traffic.need(key) == (old @traffic).need(key) }
   claim @traffic.has_same_counts_as(old @traffic) and every key: Text { @traffic.recent(key) == 0 }
   claim @recalculated_at == old @latest and @kept_at_recalculation == @kept()
+  claim @kept_in_budget == @kept()
 
   estimates = @traffic.project(@latest - @recalculated_at, @settings.interval, @settings.target)
   @share = min(@share, shares.fit_share(estimates, @ledger.surge_budget()))
   @recalculated_at = @latest
   @kept_at_recalculation = @ledger.kept
+  @kept_in_budget = proof_only(@ledger.kept)
 
   spec budget = @ledger.budget_after(@ledger.kept)
-  spec earlier_budget = @ledger.budget_after(old @kept_at_recalculation)
+  spec earlier_budget = @ledger.budget_after(old @kept_in_budget)
   spec keys = @traffic.sharers()
   proof shares.split_shrinks(budget, earlier_budget, keys, keys)
   proof shares.split_shrinks(budget, budget, keys, max(estimates.size, 1))

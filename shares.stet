@@ -106,6 +106,12 @@ pub proof fn rarer_is_never_thinned_more(rarer: Count, commoner: Count, share: V
   claim rate_for(rarer, share) <= rate_for(commoner, share)
 }
 
+pub proof fn larger_share_thins_less(count: Count, smaller: Volume, larger: Volume) {
+  require smaller <= larger
+
+  claim rate_for(count, larger) <= rate_for(count, smaller)
+}
+
 pub proof fn split_shrinks(less: Int, budget: Int, more: Int, keys: Int) {
   require 0 <= less <= budget and 1 <= keys <= more
 

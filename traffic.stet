@@ -1,7 +1,7 @@
 // Holds the counts of all keys, and takes them through surges, intervals and silences.
 
 import ./groups { Group }
-import ./paces
+import ./paces { Standing }
 import ./pool { Pool }
 import ./shares { Count }
 
@@ -62,6 +62,7 @@ pub spec fn Traffic.count(self, key: Str) -> Int { @pool(key).count(key) }
 pub spec fn Traffic.last_count(self, key: Str) -> Int { @pool(key).last_count(key) }
 pub spec fn Traffic.recent(self, key: Str) -> Int { @pool(key).recent(key) }
 pub spec fn Traffic.need(self, key: Str) -> Int { @pool(key).need(key) }
+pub spec fn Traffic.standing(self, key: Str) -> Standing { @pool(key).standing(key) }
 pub spec fn Traffic.has_place(self, key: Str) -> Bool { @pool(key).has_place(key) }
 
 // Whether `key` has had no more events than `other`, both in this interval and in the last.
@@ -269,9 +270,46 @@ fn Traffic.set_paces(edit self, pace_by_count: Map<Count, Count>) {
 // Takes back the paces that a higher `target` can't keep: that of a key which has had no more than
 // an even split of it, and whatever puts a key's estimate above a commoner key's.
 pub fn Traffic.relax_paces(edit self, target: Count) {
-  limits = paces.lowest_by_standing(@pools.flat_map(pool => pool.standings()))
-  even_split = @even_split(target)
-  for edit pool in @pools { pool.limit_paces(limits, even_split) }
+  claim @spares_rare_keys(target)
+  claim every key: Text { @estimate(key) <= (old self).estimate(key) }
+  claim every key: Text {
+    every other: Text {
+      if @is_no_commoner(key, other) { @estimate(key) <= @estimate(other) }
+    }
+  }
+
+  claim every key: Text { @recent(key) == (old self).recent(key) }
+  claim @has_same_counts_as(old self) and @kept() == (old self).kept()
+
+  limits = @lowest_estimates()
+  @limit_paces(limits, @even_split(target))
+  proof compare_totals(self, old self)
+  proof compare_totals(old self, self)
+  prove @current_sharers() == (old self).current_sharers()
+}
+
+// For each key or overflow, the lowest estimate of any, in any group, that's no rarer.
+fn Traffic.lowest_estimates(self) -> Map<Standing, Count> {
+  claim every key: Text { (result.get(@standing(key)) else 0) <= @estimate(key) }
+
+  claim every key: Text {
+    every other: Text {
+      if @count(key) > 0 and @is_no_commoner(key, other) {
+        (result.get(@standing(key)) else 0) <= (result.get(@standing(other)) else 0)
+      }
+    }
+  }
+
+  paces.lowest_by_standing(@pools.flat_map(pool => pool.standings()))
+}
+
+fn Traffic.limit_paces(edit self, limits: Map<Standing, Count>, rare_limit: Count) {
+  claim @pools.size == (old @pools).size
+  claim every position, pool in @pools {
+    pool.has_limited_paces(limits, rare_limit, (old @pools)[position])
+  }
+
+  for edit pool in @pools { pool.limit_paces(limits, rare_limit) }
 }
 
 // What competes for the budget in a surge.
