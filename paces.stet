@@ -81,7 +81,23 @@ pub fn lowest_by_standing(keys: [Standing]) -> Map<Standing, Count> {
       any done in sorted[..i] { last <= done.last and estimate == done.estimate }
     }
 
+    invariant every done, limit in limits {
+      any other in keys { done.is_no_commoner(other) and limit == other.estimate }
+    }
+
+    invariant every done, limit in limits {
+      every other in keys {
+        if done.is_no_commoner(other) { limit <= other.estimate }
+      }
+    }
+
     lowest = lowest_from(key, lowest_by_last)
+    prove every done in sorted[..i] { key.count <= done.count }
+    prove any other in sorted[..i + 1] { key.is_no_commoner(other) and lowest == other.estimate }
+    prove every other in sorted {
+      if key.is_no_commoner(other) { lowest <= other.estimate }
+    }
+
     lowest_by_last[key.last] = lowest
     limits[key] = lowest
   }
