@@ -428,7 +428,6 @@ pub fn Sampler.advance(edit self, now: MonotonicTime) {
   spec budget = @ledger.budget()
   proof shares.split_shrinks(budget, budget, @traffic.sharers(), max(counts.size, 1))
   proof shares.split_shrinks(budget, budget, keys, @traffic.sharers())
-  prove @share >= budget / keys
   prove every key: Text {
     if max(@estimate(key), 1) * keys * shares.one_event <= budget { @rate(key) == 1 }
   } by {

@@ -177,8 +177,6 @@ pub fn Traffic.add(edit self, key: Str, is_kept: Bool) {
   prove @current_sharers() >= (old self).current_sharers()
   prove every target: Count {
     target / @current_sharers() <= target / (old self).current_sharers()
-  } by {
-    shares.split_shrinks(target, target, @current_sharers(), (old self).current_sharers())
   }
 }
 
