@@ -23,7 +23,7 @@ fn main() {
 
 | Setting | Default | Meaning |
 |-|-|-|
-| `target` | | Events to keep in each interval, over all keys. |
+| `target` | | Events to keep in each interval, over all keys. `set_target` changes it. |
 | `interval` | | How often the rates are recalculated. If events come in batches, make it no shorter than the time between them. |
 | `max_keys` | 500 | Ungrouped keys that get a rate of their own. The rest share the overflow rate. Keep it and the groups' places together well under `target`, or a flood of keys leaves too little for the rare ones. |
 | `salt` | zeros | The 16-byte key under which identifiers are hashed, by SipHash-2-4. Samplers with the same salt agree on what to keep. Make it secret if outsiders choose identifiers. |
@@ -40,8 +40,27 @@ fn main() {
 | `report()` | This interval's places and events, for each group and for the ungrouped keys. |
 | `kept()`, `overshoot()` | This interval's volume, and what's still owed from earlier ones. |
 | `advance(now)` | Moves time on without an event, before you read rates after a silence. |
+| `set_target(target, now)` | Asks for a new target, of 1 or more. See [Changing the target](#changing-the-target). |
 
 A sampler is a plain value that uses no ports. To replay recorded events, pass a fixed start plus each event's offset as `now`. If one sampler feeds another, give them different salts and multiply the weights.
+
+## Changing the target
+`set_target` changes the volume and keeps all the counts, which a new sampler would have to learn again.
+
+```stet
+// An incident begins. This applies at once.
+events.set_target(10_000, Clock.monotonic())
+
+// It's over. This applies when the current interval ends.
+events.set_target(1000, Clock.monotonic())
+```
+
+The call first does what `advance(now)` does. Beyond that, it changes no count of events, no place and no overshoot. Higher and lower go by the target that's then in force, which `events.settings.target` shows.
+
+- **A higher target applies at once.** The rates are recalculated, to fit the estimates of the recent keys and the overflows to the budget that the new target and the overshoot give. No rate gets sparser. Later surges go by the new target, and all that the interval keeps is set against it.
+- **A raise can lower an estimate that a surge projected,** so that rare keys stay whole and the rates stay in order. A key that has had no more than an even split of the new target loses its projected pace, and no estimate stays above that of a key that has had as many events or more, both in this interval and in the last.
+- **A lower target waits** until the current interval ends, by time or by going back, and changes no answer until then. That interval is settled under the old target. Then overshoot is cut to nine new targets if it's more, and each empty interval that follows pays back one new target.
+- **Each call replaces any target that's waiting,** so asking for the one in force only cancels that.
 
 ## Groups
 Once the places are full, a new key goes to the overflow, however rare it is. A group can reserve room for the keys that matter, or fence in those that flood you. This does both, and `stet run demo/groups.stet` runs it:
@@ -123,11 +142,11 @@ ungrouped: kept 948 of 49995 (places taken: 50, overflowed: 18745)
 These hold for every call that returns, with any groups. A key's places and overflow are its group's, and the ungrouped keys have theirs as a group does. A budget is rounded down, by less than a billionth of the target.
 - A kept event's weight is exactly the rate in force when it was judged, and that's the rate that was applied: at a rate of N, an event is kept if, and only if, its identifier's hash is in the lowest Nth of the range. So at a rate of 1 every event is kept.
 - An identifier that's kept at one rate is kept at every denser one, under any key and by any sampler with the same salt.
-- At every recalculation, in a surge, after a silence or on going back too, a key is thinned no more than one that has had as many events or more, both in this interval and in the last, whichever groups they're in. Between recalculations the order is by estimates, which a surge may have raised above the counts. Events that go to the overflow are counted for it as a whole, and not for their own keys, so **the order stops at each overflow:**
+- At every recalculation, in a surge, after a silence, on going back or on raising the target too, a key is thinned no more than one that has had as many events or more, both in this interval and in the last, whichever groups they're in. Between recalculations the order is by estimates, which a surge may have raised above the counts. Events that go to the overflow are counted for it as a whole, and not for their own keys, so **the order stops at each overflow:**
   - A key in the overflow shares its rate, however rare or common the key is, and even if it had a place before.
   - A key that leaves the overflow starts from an estimate of 0, however much it sent. It's thinned as its events arrive, and until it has held a place for an interval, it can be thinned less than a rarer key.
 - When an interval with events ends, a key's estimate is what was counted under its own name, or the overflow's whole count if it's now in the overflow. Up to nine empty intervals in a row change no count, estimate or place, however many calls end them, and the tenth clears them all.
-- At all times, in a surge too, a key has a rate of 1 if its counts in this interval and the last are each within an even split of the budget. The split is among the places of all groups in this interval or in the last, whichever are more, the ungrouped overflow, and each group's overflow that has had events in either. A key in an overflow goes by that overflow's whole count. The budget is that of the latest recalculation, and a surge lowers it, so a key that was whole when the interval began can still be thinned.
+- At all times, in a surge too, a key has a rate of 1 if its counts in this interval and the last are each within an even split of the budget. The split is among the places of all groups in this interval or in the last, whichever are more, the ungrouped overflow, and each group's overflow that has had events in either. A key in an overflow goes by that overflow's whole count. The budget is that of the latest recalculation. Raising the target sets it afresh, and a surge lowers it, so a key that was whole when the interval began can still be thinned.
 - A key's rate is the densest that brings its estimate within the share. For the counts and the budget that it's given, the search for a share finds one whose planned volume is nearest the budget, of those from an even split up to twice the budget.
 - A surge's recalculation comes at the very event that passes the margin above, and at no other. It never loosens a rate. It raises an estimate to its projected pace, an overflow's too, unless the key has had no more than an even split of the target. An estimate goes higher only to match the pace of a key that has had no more events.
 - Every kept event is counted against the target, overshoot is carried over up to its limit, and any overshoot lowers the budget.
@@ -136,14 +155,16 @@ These hold for every call that returns, with any groups. A key's places and over
 - Each event adds one to its own row's events, to `overflowed` if its key was in the overflow, and to `kept` if it was kept. It adds to no other row's counts, and all three restart with each interval. The rows' kept events add up to the sampler's, and a key in an overflow has its row's overflow rate.
 - A key takes a free place with its first event, and holds it for the interval. It keeps it for the next if, and only if, it had a place and events in both of the last two. No event loosens its own key's rate within an interval.
 - The sampler goes back just when the rule above says, and that ends exactly one interval. Intervals stay on their grid, and each new one holds the time of the call that began it.
+- Beyond its advance, `set_target` changes no count of events, no place and no overshoot, and makes no rate sparser. A higher target is in force at once. Any other changes nothing but which target is waiting, and the last one asked for takes over when the interval ends, after that interval has been settled under the old one.
 
 **Only tested:**
 - That volume ends up near the target, in a surge, in batches and after a bad time too.
 - That each recalculation fits the share to all the right estimates and the right budget, and measures each pace over the right events and time.
 - Which keys and rates `rates()` lists, and the rate that's reported for an overflow while no key is in it.
 - That a group which matches no key changes no answer.
+- That a raise lowers estimates just as [described](#changing-the-target), and that a waiting target changes no answer of the calls that follow, until the interval ends.
 - That the hash spreads identifiers evenly over its range, so that weights add up to about the true count.
 
-Besides fixed cases, the tests compare the sampler's weights, estimates, rates and reports with a plain model's, on generated streams that have groups, surges, silences, late events, clocks that are set back and more keys than places.
+Besides fixed cases, the tests compare the sampler's weights, estimates, rates and reports with a plain model's, on generated streams that have groups, surges, silences, late events, clocks that are set back, targets that change and more keys than places.
 
-**Checked at run time:** that settings are in range, and that counts and sums don't overflow.
+**Checked at run time:** that settings and new targets are in range, and that counts and sums don't overflow.
