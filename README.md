@@ -139,31 +139,53 @@ ungrouped: kept 948 of 49995 (places taken: 50, overflowed: 18745)
 - **An interval with even one event isn't empty.** One stray event between two batches replaces the first batch's counts, so the second is met as a surge of new keys, and can keep several times the target. Use an interval that's no shorter than the time between batches.
 
 ## What's proved
-These hold for every call that returns, with any groups. A key's places and overflow are its group's, and the ungrouped keys have theirs as a group does. A budget is rounded down, by less than a billionth of the target.
-- A kept event's weight is exactly the rate in force when it was judged, and that's the rate that was applied: at a rate of N, an event is kept if, and only if, its identifier's hash is in the lowest Nth of the range. So at a rate of 1 every event is kept.
-- An identifier that's kept at one rate is kept at every denser one, under any key and by any sampler with the same salt.
-- At every recalculation, in a surge, after a silence, on going back or on raising the target too, a key is thinned no more than one that has had as many events or more, both in this interval and in the last, whichever groups they're in. Between recalculations the order is by estimates, which a surge may have raised above the counts. Events that go to the overflow are counted for it as a whole, and not for their own keys, so **the order stops at each overflow:**
-  - A key in the overflow shares its rate, however rare or common the key is, and even if it had a place before.
-  - A key that leaves the overflow starts from an estimate of 0, however much it sent. It's thinned as its events arrive, and until it has held a place for an interval, it can be thinned less than a rarer key.
-- When an interval with events ends, a key's estimate is what was counted under its own name, or the overflow's whole count if it's now in the overflow. Up to nine empty intervals in a row change no count, estimate or place, however many calls end them, and the tenth clears them all.
-- At all times, in a surge too, a key has a rate of 1 if its counts in this interval and the last are each within an even split of the budget. The split is among the places of all groups in this interval or in the last, whichever are more, the ungrouped overflow, and each group's overflow that has had events in either. A key in an overflow goes by that overflow's whole count. The budget is that of the latest recalculation. Raising the target sets it afresh, and a surge lowers it, so a key that was whole when the interval began can still be thinned.
-- A key's rate is the densest that brings its estimate within the share. For the counts and the budget that it's given, the search for a share finds one whose planned volume is nearest the budget, of those from an even split up to twice the budget.
-- A surge's recalculation comes at the very event that passes the margin above, and at no other. It never loosens a rate. It raises an estimate to its projected pace, an overflow's too, unless the key has had no more than an even split of the target. An estimate goes higher only to match the pace of a key that has had no more events.
-- Every kept event is counted against the target, overshoot is carried over up to its limit, and any overshoot lowers the budget.
-- A key's group is the first that it matches.
-- A group holds counts for at most its number of keys in this interval, and as many from the last. For the ungrouped keys, that's `max_keys`. Only a group's own keys hold its places, and a key is in its overflow, and shares that rate, just when other keys hold all of them.
-- Each event adds one to its own row's events, to `overflowed` if its key was in the overflow, and to `kept` if it was kept. It adds to no other row's counts, and all three restart with each interval. The rows' kept events add up to the sampler's, and a key in an overflow has its row's overflow rate.
-- A key takes a free place with its first event, and holds it for the interval. It keeps it for the next if, and only if, it had a place and events in both of the last two. No event loosens its own key's rate within an interval.
-- The sampler goes back just when the rule above says, and that ends exactly one interval. Intervals stay on their grid, and each new one holds the time of the call that began it.
-- Beyond its advance, `set_target` changes no count of events, no place and no overshoot, and makes no rate sparser. A higher target is in force at once. Any other changes nothing but which target is waiting, and the last one asked for takes over when the interval ends, after that interval has been settled under the old one.
+These hold for every call that returns, with any settings. Here the ungrouped keys count as a group with `max_keys` places, and "the last interval" skips empty ones.
 
-**Only tested:**
-- That volume ends up near the target, in a surge, in batches and after a bad time too.
-- That each recalculation fits the share to all the right estimates and the right budget, and measures each pace over the right events and time.
+**That enough events are dropped to hold the target is only tested.** The proofs say what a weight means, which keys are spared, and what's counted.
+
+**Weights**
+- A kept event's weight is exactly the rate in force when it was judged. At a rate of N, an event is kept if, and only if, its identifier's hash is in the lowest Nth of the range. So a rate of 1 keeps every event.
+- An identifier that's kept at one rate is kept at every denser one, under any key and by any sampler with the same salt.
+
+**Rates**
+
+A key in an overflow goes by that whole overflow's counts, and shares its rate. What it sends there never counts as its own, even after it leaves. So these rules don't protect a rare key in a busy overflow (see [Limits](#limits)).
+- Whenever rates are recalculated, a key is thinned no more than any key, in any group, that has had as many events or more, both in this interval and in the last. Between recalculations the order is by estimates, which a surge may have raised above the counts.
+- A key is kept whole, in a surge too, while its counts in this interval and in the last are each within an even split of the budget, provided that the split is at least one event.
+  - The budget is that of the latest recalculation, rounded down by less than a billionth of the target. A surge lowers it, so a key that was whole when the interval began can still be thinned.
+  - It's split among the places taken in all groups (in this interval or the last, whichever had more), the ungrouped overflow, and each other overflow that has had events in either interval.
+- A key's rate is the densest that brings its estimate within the share. No event makes its own key's rate denser within an interval.
+- Given estimates and a budget, the search for a share finds the one that plans nearest to that budget, of those from an even split up to twice the budget.
+
+**Surges and overshoot**
+- Rates are recalculated early at the very event that [makes a surge](#how-rates-are-set), and at no other. That never makes a rate denser.
+- A surge raises a key's estimate to its projected pace, unless the key has had no more than an even split of the target. An estimate goes higher only to match the pace of a key that has had no more events.
+- Every kept event is counted against the target, overshoot is carried over up to its limit, and any overshoot lowers the budget.
+
+**Intervals**
+- When an interval with events ends, a key's estimate becomes the count under its own name, or the overflow's count if the key is now in the overflow.
+- Up to nine empty intervals in a row change no count, estimate or place, and the tenth clears them all.
+- The sampler goes back exactly when [the rule](#how-rates-are-set) says, and that ends one interval. Intervals stay on their grid, and each new one holds the time of the call that began it.
+
+**Groups and places**
+- A key's group is the first that it matches.
+- A group holds counts for no more keys than it has places in this interval, and as many from the last.
+- Only a group's own keys take its places. A key is in the overflow if, and only if, other keys hold them all.
+- A key takes a free place with its first event, and holds it until the interval ends. It keeps it then if, and only if, it had a place and events in both that interval and the one before.
+- Each event is counted once, in its own group's row of the report: under `events`, under `overflowed` if it went to the overflow, and under `kept` if it was kept. Those counts restart with each interval, and the rows' `kept` add up to `kept()`. A key in an overflow has its row's overflow rate.
+
+**Changing the target**
+- Beyond its advance, `set_target` changes no count of events, no place and no overshoot, and makes no key's rate sparser.
+- A higher target is in force at once, for the budget, for surges and for settling the interval.
+- Asking for any other target changes only which one is waiting. That one takes over when the interval has ended and been settled under the old one.
+
+**Only tested**
+- That volume ends up near the target, including in a surge, in batches, after a bad time and after a change of target.
+- That each recalculation gives the search the right estimates and the right budget, and measures each pace over the right events and time. So it's only tested that a raise gives common keys more detail.
+- That a raise lowers estimates just as [described](#changing-the-target), and that a waiting target changes no answer of later calls until the interval ends.
+- That the hash spreads identifiers evenly over its range, so that weights add up to about the true count.
 - Which keys and rates `rates()` lists, and the rate that's reported for an overflow while no key is in it.
 - That a group which matches no key changes no answer.
-- That a raise lowers estimates just as [described](#changing-the-target), and that a waiting target changes no answer of the calls that follow, until the interval ends.
-- That the hash spreads identifiers evenly over its range, so that weights add up to about the true count.
 
 Besides fixed cases, the tests compare the sampler's weights, estimates, rates and reports with a plain model's, on generated streams that have groups, surges, silences, late events, clocks that are set back, targets that change and more keys than places.
 
