@@ -1,5 +1,6 @@
 // Volume has to hold when events carry their own timestamps, and arrive out of order.
 
+import random
 import sampler { Sampler, Settings }
 import ./feed { at, interval }
 
@@ -34,4 +35,51 @@ test "delays of up to three intervals don't add volume" {
 test "senders that take turns to flush their last minute don't multiply the volume" {
   kept = count_kept(1000, 200 * 6000, n => 3s * (n / 6000) + 10ms * (n % 6000))
   expect 66_000 <= kept <= 80_000
+}
+
+type Seconds = Int where 1 <= it <= 60
+type Hosts = Int where 1 <= it <= 200
+type Spacing = Int where 1 <= it <= 5000
+
+// The ways in which the timestamps of live traffic can be off, each by up to a minute.
+type Disorder = strays(Strays) | delays(Seconds) | flushes(Flushes)
+
+// One event in so many is ahead, and one in so many is behind.
+data Strays { ahead: Seconds, ahead_one_in: Spacing, behind: Seconds, behind_one_in: Spacing }
+
+// Hosts take turns, and each sends all that it has had since its last turn, oldest first.
+data Flushes { hosts: Hosts, period: Seconds }
+
+const gap = 5ms
+
+// The timestamp of the Nth event to arrive, where `gap * n` would be right.
+fn Disorder.time_of(self, n: Int, edit rng: random.Rng) -> Duration {
+  match self {
+    :strays(strays) => {
+      if n % strays.ahead_one_in == 0 { return gap * n + 1s * strays.ahead }
+      if n % strays.behind_one_in == 0 { return gap * n - 1s * strays.behind }
+      gap * n
+    }
+    :delays(longest) => gap * n - 1ms * rng.below(1000 * longest)
+    :flushes(Flushes { hosts, period }) => {
+      events_each = 1s * period / gap / hosts
+      position = n % events_each
+      gap * (n - position) - 1s * period + gap * hosts * position
+    }
+  }
+}
+
+// The traffic lasts 60 intervals, at 20 times the target, so 6,000 would be exact.
+test "no disorder in live traffic multiplies the volume, or stops intervals from ending" (
+  disorder: Disorder,
+) {
+  var rng = random.new(1)
+  kept = count_kept(100, interval * 60 / gap, n => 60s + disorder.time_of(n, edit rng))
+
+  // This allows for the intervals beyond each end, and for those that going back still runs twice.
+  expect kept <= 9000
+
+  // Late events crowd into the current interval, so disorder may keep too little. At worst, times
+  // that are ahead come 25 s apart and each holds its interval open, so that only 24 end.
+  expect kept >= 2000
 }
