@@ -10,12 +10,13 @@ Here and below, "the last interval" and "the last two" skip empty ones, until th
 2. An identifier that's kept at a sparse rate is kept at every denser one.
 3. At each recalculation, whether it's early, on time, after a silence, on going back or on raising the target, a key is thinned no more than one that has had as many events or more, both in this interval and in the last, whichever groups they're in. The order stops at each overflow: events that were sent there count for the overflow as a whole, and never for their own key, even after it leaves.
 4. A key that needs no more than an even split of the budget is kept whole, at all times. Its need is its count in the last interval or so far in this one, whichever is more, and in an overflow it's that whole overflow's. The budget is that of the latest recalculation, so a surge lowers it and a higher target sets it afresh.
-5. Volume stays near the target: a surge is tightened before its interval ends, overshoot is paid back, a short silence loses no counts, and one bad time doesn't stop intervals from ending.
+5. Volume stays near the target: a surge is tightened before its interval ends, overshoot is paid back, a short silence loses no counts, and one bad time doesn't stop intervals from ending. Where disorder can't be told from a clock that has gone back, it keeps too little rather than everything.
 6. However many keys arrive, no group holds more than its number of places, and the rest of its keys share one rate. A key is in an overflow only when other keys of its own group hold all of that group's places. No place is ever lent.
 7. A group that matches no key that's sent or asked about changes no answer.
 8. The kept events in the report's rows add up to the sampler's, and asking for the report changes nothing.
 9. Raising the target makes no rate sparser. A lower target changes no answer until the current interval ends, and that interval is settled under the old one.
 10. Beyond what its advance does, asking for a target changes no count of events, no place and no overshoot.
+11. However much traffic comes, and in whatever order, the sampler goes back only ten intervals or more after the time of the call that last took it back, or by a repeat with its full run. That's 1,000 events for the first repeat and ten times as many for each further one, and nothing lowers it.
 
 ## Other rules
 - A raise drops the projected pace of a key or an overflow that has had no more than an even split of the new target.
@@ -26,7 +27,7 @@ Here and below, "the last interval" and "the last two" skip empty ones, until th
 - An even split is among the taken places of all groups together, the ungrouped overflow, and each group's overflow that has had events in this interval or the last. A split of the budget goes by this interval's total of places or the last one's, whichever is more.
 - A group's places go to the first of its keys that arrive in an interval, except that a key which had a place and events in both of the last two intervals keeps its own. So if regular keys fill all of a group's places, its new ones stay in its overflow.
 - Intervals are laid end to end, in both directions, from the time that the sampler was made.
-- A run must have its 100 late events before the call that takes the sampler back, so the 100th event never does so itself.
+- A run must have all the late events that it needs before the call that takes the sampler back, so the event that completes it never does so itself.
 - Going back ends the run, and makes that call's time the latest seen. A `sample` that goes back is judged and counted in the new interval.
 - Any event makes its interval not empty, even one that's dropped, late or in an overflow. That goes for every group, so one that sends nothing in an interval in which others do loses its counts and places.
 - An interval's budget is target² / (target + overshoot). In a surge, all that the interval has kept so far counts as overshoot too, but at a raise it doesn't.

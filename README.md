@@ -127,6 +127,7 @@ ungrouped: kept 948 of 49995 (places taken: 50, overflowed: 18745)
 - **Silences.** Up to nine empty intervals in a row change no count, estimate or place, and "the last interval" or "the last two" always skips the empty ones. The tenth clears every count and place. Each pays back one target of overshoot, and the rates follow the budget that this leaves. It makes no difference whether `advance` is called meanwhile.
 - **Late events.** A time is late if it's before the start of the current interval, and a late event counts in the current interval. Late events in a row make a run, which any `sample` or `advance` that isn't late ends. An `advance` never adds to it.
 - **Going back.** Once a run has 100 events, a late `sample` or `advance` that's at least two intervals after the run's earliest time takes the sampler back. The current interval ends as an ordinary one, with its counts and overshoot carried over, and the new one is the interval on the original grid that holds that call's time. So the sampler recovers from a timestamp that's far ahead, or a clock that's set back.
+- **Repeats.** Events that are out of order can look like a clock that keeps going back, and the sampler would rather keep too little than everything. So going back is a repeat if the call's time is earlier than ten intervals after that of the call that last took the sampler back, which includes any time before that call's. The first repeat needs a run of 1,000 events in place of 100, the second 10,000, and each further one ten times as many. Nothing lowers that number, not even a silence, and only a repeat raises it. A call whose run is too short is an ordinary late call, and the run goes on.
 
 ## Limits
 - **The order of rates stops at each overflow.** A rare key in a busy overflow is thinned with the rest, and while a flood of one-off keys lasts, a rare key that's new, or that missed an interval in which others sent, seldom gets a place, unless it's in another group than the flood. A key that leaves the overflow starts as a new key does, so for an interval it can be thinned less than a rarer one.

@@ -8,7 +8,7 @@ pub module
 
 import ./draws
 import ./groups
-import ./lateness { LateRun }
+import ./lateness { LateRun, Setbacks }
 import ./ledger { Ledger }
 import ./shares { Volume }
 import ./traffic { Traffic }
@@ -61,6 +61,7 @@ pub type Sampler {
   interval_start: MonotonicTime,
   latest: MonotonicTime,
   late_run: LateRun,
+  setbacks: Setbacks,
 
   // These are of the last surge or the start of the interval. Raising the target doesn't move them,
   // or a run of small raises could put off a surge for good.
@@ -143,6 +144,7 @@ pub fn Sampler.new(settings: Settings, now: MonotonicTime) -> Sampler {
     interval_start: now,
     latest: now,
     late_run: LateRun.new(),
+    setbacks: Setbacks.new(),
     recalculated_at: now,
   }
 }
@@ -293,7 +295,9 @@ pub fn Sampler.advance(edit self, now: MonotonicTime) {
   spec interval = (old @settings).interval
   spec is_late = now < old @interval_start
   spec run = old @late_run
-  spec goes_back = is_late and run.events >= 100 and (now - run.earliest) / interval >= 2
+  spec is_repeat = (old @setbacks).last is some(last) and (now - last) / interval < 10
+  spec needed = if is_repeat { (old @setbacks).events_to_repeat } else { 100 }
+  spec goes_back = is_late and run.events >= needed and (now - run.earliest) / interval >= 2
 
   // Going back ends one ordinary interval, however far it goes.
   spec ended = if goes_back { 1 } else { (now - old @interval_start) / interval }
@@ -404,7 +408,10 @@ pub fn Sampler.advance(edit self, now: MonotonicTime) {
   }
 
   elapsed = now - @interval_start
-  if elapsed < 0s and not @late_run.shows_clock_went_back(now, @settings.interval) { return }
+  if elapsed < 0s {
+    if not @late_run.shows_clock_went_back(now, @settings.interval, @setbacks) { return }
+    @setbacks.add(now, @settings.interval)
+  }
 
   @late_run = LateRun.new()
   if 0s <= elapsed < @settings.interval {

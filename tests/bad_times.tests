@@ -138,3 +138,74 @@ test "the sampler goes back across the whole range of times" {
   events.advance(start + 30s)
   expect events.kept() == 0
 }
+
+// Moves the sampler on to 1,000 s, sends this many events at 5 s, and advances to `time`.
+fn try_going_back(edit events: Sampler, count: Int, time: Duration) -> Bool {
+  events.advance(at(1000s))
+  send(edit events, count, 5s)
+  events.advance(at(time))
+  counted = events.report()[0].events
+  expect counted == 0 or counted == count
+  counted == 0
+}
+
+// The sampler goes back at `time` with a run of this many, which it was one short of just before.
+fn expect_run_needed(edit events: Sampler, count: Int, time: Duration) {
+  expect not try_going_back(edit events, count - 1, time)
+  send(edit events, 1, 5s)
+  events.advance(at(time))
+  expect events.report()[0].events == 0
+}
+
+fn after_going_back(time: Duration) -> Sampler {
+  var events = Sampler.new(Settings { target: 1000, interval }, at(0s))
+  expect try_going_back(edit events, 100, time)
+  events
+}
+
+test "100 events take the sampler back again ten intervals after the call that last did" {
+  var events = after_going_back(25s)
+  expect not try_going_back(edit events, 100, 125s - 1us)
+  events.advance(at(125s))
+  expect events.report()[0].events == 0
+}
+
+test "the first repeat needs 1,000 events, and each further one ten times as many" {
+  var events = after_going_back(25s)
+  for count in [1000, 10_000, 100_000] { expect_run_needed(edit events, count, 25s) }
+}
+
+test "going back to before the last time is a repeat, and nothing lowers what the next needs" {
+  var events = after_going_back(500s)
+  expect_run_needed(edit events, 1000, 25s)
+  expect try_going_back(edit events, 100, 125s)
+  expect_run_needed(edit events, 10_000, 125s)
+}
+
+test "going back that isn't a repeat doesn't raise what a repeat needs, however long its run" {
+  var events = after_going_back(25s)
+  for _ in 0..2 { expect try_going_back(edit events, 1000, 125s) }
+}
+
+test "a repeat with its full run still needs two intervals" {
+  var events = after_going_back(25s)
+  expect not try_going_back(edit events, 1000, 25s - 1us)
+  events.advance(at(25s))
+  expect events.report()[0].events == 0
+}
+
+test "volume returns to the target after a second bad time takes the sampler only part way back" {
+  var events = Sampler.new(Settings { target: 100, interval }, at(0s)), kept = 0
+  for n in 0..20_000 {
+    time = match n {
+      3500 => 24h * 730
+      3700 => 24h * 365
+      else => 10ms * n
+    }
+
+    weight = events.sample("a", "trace-{n}", at(time))
+    if n >= 10_000 and weight is not none { kept += 1 }
+  }
+
+  expect 900 <= kept <= 1100
+}

@@ -192,7 +192,7 @@ test "they agree on a long stream whose clock keeps being set back" {
 
   // The stream drifts forward, so it starts well before the sampler was made.
   pair.now = -10m
-  for _ in 0..3000 {
+  for _ in 0..9000 {
     step = unsteady_step(edit rng)
     (start, late_events) = (pair.model.start, pair.model.late_run.size)
     pair.run(step)
@@ -272,7 +272,7 @@ test "they agree on a long stream in which groups contest their places" {
 
   var pair = Pair.new(each(8, 60), 1, groups), rng = random.new(1)
   var held = 0, overflow_surges = 0, cleared = 0, went_back = 0
-  for n in 0..4500 {
+  for n in 0..9000 {
     step = match n / 500 % 3 {
       0 => busy_step(edit rng)
       1 => unsteady_step(edit rng)

@@ -44,6 +44,9 @@ pub data Model {
 
   // The times of the late events that have come in a row.
   late_run: List<Duration> = [],
+
+  // The time of each call that has taken it back.
+  went_back_at: List<Duration> = [],
 }
 
 pub fn Model.new(settings: Settings) -> Model {
@@ -158,12 +161,29 @@ pub fn Model.is_no_commoner(self, a: Counter, b: Counter) -> Bool {
   @current.count(a) <= @current.count(b) and @last.count(a) <= @last.count(b)
 }
 
+// Whether going back at `time` is a repeat, after going back at those earlier calls.
+fn Model.is_repeat(self, time: Duration, earlier: [Duration]) -> Bool {
+  earlier.last() is some(last) and time < last + @settings.interval * 10
+}
+
+pub fn Model.repeats(self) -> Int {
+  var repeats = 0
+  for n, time in @went_back_at { repeats += Int(@is_repeat(time, @went_back_at[..n])) }
+  repeats
+}
+
+fn Model.goes_back(self, now: Duration) -> Bool {
+  needed = if @is_repeat(now, @went_back_at) { 1000 * Int(10).pow(@repeats()) } else { 100 }
+  @late_run.size >= needed and @late_run.any(time => now >= time + @settings.interval * 2)
+}
+
 // Ends the intervals one at a time, even the empty ones.
 pub fn Model.advance(edit self, now: Duration) {
   interval = @settings.interval
   if now >= @start {
     @late_run.clear()
-  } else if @late_run.size >= 100 and @late_run.any(time => now >= time + interval * 2) {
+  } else if @goes_back(now) {
+    @went_back_at.push(now)
     @late_run.clear()
     @latest = now
     @end_interval(interval * now.micros().floor_div(interval.micros()))
