@@ -79,6 +79,29 @@ pub type Sampler {
   // Together, these keep a rare key whole at all times.
   claim @share >= @even_split()
   claim @traffic.spares_rare_keys(@settings.target)
+  // No call can give old intervals new targets any more easily than this.
+  claim every pub method {
+    if @interval_start < old @interval_start {
+      @has_earned_going_back(old self)
+    } else {
+      @setbacks == old @setbacks
+    }
+  }
+
+// The call that took the sampler back is on record. It came ten intervals or more after the last
+// that did, or else had a repeat's full run and made the next repeat ten times as hard.
+spec fn Sampler.has_earned_going_back(self, before: Sampler) -> Bool {
+  now = @setbacks.last else return false
+  interval = @settings.interval
+  needed = before.setbacks.events_to_repeat
+  is_spaced = before.setbacks.last is not some(last) or (now - last) / interval >= 10
+  0s <= now - @interval_start < interval
+    and if is_spaced {
+      @setbacks.events_to_repeat == needed
+    } else {
+      before.late_run.events >= needed and @setbacks.events_to_repeat == 10 * needed
+    }
+}
 
 // An even split of the latest recalculation's budget, as a Volume.
 spec fn Sampler.even_split(self) -> Int {
@@ -134,6 +157,7 @@ pub fn Sampler.new(settings: Settings, now: MonotonicTime) -> Sampler {
   claim every pool in result.traffic.pools { pool.events == 0 and pool.places_taken() == 0 }
   claim result.ledger.next_target == settings.target
   claim result.interval_start == now and result.late_run.events == 0
+  claim result.setbacks.last is none and result.setbacks.events_to_repeat == 1000
 
   unspent = Ledger.new(settings.target)
   Sampler {
@@ -196,7 +220,7 @@ pub fn Sampler.sample(edit self, key: Str, id: [u8], now: MonotonicTime) -> Rate
   claim if @kept_at_recalculation != earlier { @has_rates_in_order() }
 
   // It counts in the interval that `advance` leaves, and adds to the run if it's late for that one.
-  claim @interval_start == before.interval_start
+  claim @interval_start == before.interval_start and @setbacks == before.setbacks
   claim if now < @interval_start {
     @late_run.events == before.late_run.events + 1
       and @late_run.earliest == min(before.late_run.earliest, now)
@@ -324,6 +348,7 @@ pub fn Sampler.advance(edit self, now: MonotonicTime) {
   claim (@interval_start - old @interval_start) % interval == 0s
   claim @latest == if ended >= 1 { now } else { max(old @latest, now) }
   claim if is_late and not goes_back { @late_run == run } else { @late_run.events == 0 }
+  claim if goes_back { @setbacks.last == now }
 
   claim if ended >= 1 {
     @overshoot() == max(min(unpaid, 9 * target) - (ended - 1) * target, 0)
@@ -457,6 +482,7 @@ pub fn Sampler.set_target(edit self, target: Target, now: MonotonicTime) {
 
   // It doesn't move the interval, or what the next surge is measured from.
   claim @interval_start == before.interval_start and @late_run == before.late_run
+  claim @setbacks == before.setbacks
   claim @recalculated_at == before.recalculated_at and @latest == before.latest
   claim @kept_at_recalculation == before.kept_at_recalculation
   claim every key: Text { @traffic.recent(key) == before.traffic.recent(key) }
