@@ -9,7 +9,8 @@ Add it with `stet add PATH/TO/THIS/FOLDER telemetry/sampler`.
 import telemetry/sampler { Sampler, Settings }
 
 fn main() {
-  var events = Sampler.new(Settings { target: 1000, interval: 30s }, Clock.monotonic())
+  settings = Settings { target: 1000, interval: 30s, max_keys: 100 }
+  var events = Sampler.new(settings, Clock.monotonic())
   for request in 0..100_000 {
     key = if request % 20_000 == 0 { "GET /cart 500" } else { "GET /cart 200" }
     if events.sample(key, "trace-{request}", Clock.monotonic()) is some(weight) {
@@ -18,6 +19,8 @@ fn main() {
   }
 }
 ```
+
+It asks for 100 places because the budget is split among all that are taken, and the default of 500 is too many for this target. With 500, a flood of one-off keys can take a regular error with five events to a rate of 5. With 100, that error stays whole.
 
 `stet run demo/main.stet` shows the rates and the volume through a surge.
 

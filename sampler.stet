@@ -1,7 +1,8 @@
 // Samples a stream of events so that about a target number are kept in each interval. Each kind of
 // event, named by a key, gets its own rate: rare kinds are kept whole, and common ones are thinned.
 //
-//     var events = Sampler.new(Settings { target: 1000, interval: 30s }, Clock.monotonic())
+//     settings = Settings { target: 1000, interval: 30s, max_keys: 100 }
+//     var events = Sampler.new(settings, Clock.monotonic())
 //     if events.sample("GET /cart 200", trace_id, Clock.monotonic()) is some(weight) { … }
 
 pub module

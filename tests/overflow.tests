@@ -68,3 +68,29 @@ test "with no places, every key is in the overflow" {
   for n in 0..1000 { _ = events.sample("key {n}", "{n}", at(5s)) }
   expect events.rates().is_empty() and events.overflow_rate() >= 50
 }
+
+// In the seventh interval, 100,000 one-off keys come before the regular events. Returns how many
+// errors were kept in all, and their rate at the end.
+fn errors_through_flood(max_keys: Int) -> (Int, Int) {
+  var events = Sampler.new(Settings { target: 1000, interval, max_keys }, at(0s))
+  var sent = 0, errors = 0
+  for round in 0..7 {
+    var keys = List.filled_by(if round == 6 { 100_000 } else { 0 }, n => "one-off {n}")
+    for n in 0..5005 {
+      keys.push(if n % 1001 == 500 { "err" } else { "ok" })
+    }
+
+    for n, key in keys {
+      now = at(interval * round + interval * n / keys.size)
+      if events.sample(key, "trace-{sent}", now) is not none and key == "err" { errors += 1 }
+      sent += 1
+    }
+  }
+
+  (errors, events.rate("err"))
+}
+
+test "a regular error stays whole through a flood with 100 places, but not with 500" {
+  expect errors_through_flood(100) == (35, 1)
+  expect errors_through_flood(500).1 == 5
+}
