@@ -1,6 +1,6 @@
 # sampler
 
-A Stet package that samples telemetry down to about a target number of events per interval. Each kind of event gets its own one-in-so-many rate: rare kinds are kept whole, and common ones are thinned. A kept event has a weight, which says how many events it stands for, so adding up weights estimates the true count.
+A Stet package that samples telemetry down to about a target number of events per interval. Each kind of event gets its own one-in-so-many rate: rare kinds are kept whole, and common ones are thinned. A kept event has a weight, which says how many events it stands for, so adding up weights estimates the true count, as long as identifiers are short-lived or very numerous (see [Limits](#limits)).
 
 ## Using it
 Add it with `stet add PATH/TO/THIS/FOLDER telemetry/sampler`.
@@ -45,7 +45,9 @@ It asks for 100 places because the budget is split among all that are taken, and
 | `advance(now)` | Moves time on without an event, before you read rates after a silence. |
 | `set_target(target, now)` | Asks for a new target, of 1 or more. See [Changing the target](#changing-the-target). |
 
-A sampler is a plain value that uses no ports. To replay recorded events, pass a fixed start plus each event's offset as `now`. If one sampler feeds another, give them different salts and multiply the weights.
+**As `now`, pass arrival times from one clock where you can,** and not the events' own timestamps, which may be wrong or out of order. To replay recorded events, use a new sampler each time, send them oldest first, and pass a fixed start plus each event's offset.
+
+A sampler is a plain value that uses no ports. If one sampler feeds another, give them different salts and multiply the weights.
 
 ## Changing the target
 `set_target` changes the volume and keeps all the counts, which a new sampler would have to learn again.
@@ -62,7 +64,7 @@ The call first does what `advance(now)` does. Beyond that, it changes no count o
 
 - **A higher target applies at once.** The rates are recalculated, to fit the estimates of the recent keys and the overflows to the budget that the new target and the overshoot give. No rate gets sparser. Later surges go by the new target, and all that the interval keeps is set against it.
 - **A raise can lower an estimate that a surge projected,** so that rare keys stay whole and the rates stay in order. A key that has had no more than an even split of the new target loses its projected pace, and no estimate stays above that of a key that has had as many events or more, both in this interval and in the last.
-- **A lower target waits** until the current interval ends, by time or by going back, and changes no answer until then. That interval is settled under the old target. Then overshoot is cut to nine new targets if it's more, and each empty interval that follows pays back one new target.
+- **A lower target waits** until the current interval ends, by time or by going back, and changes no answer until then. That interval is settled under the old target. Then overshoot is cut to nine new targets if it's more, and each empty interval that follows pays back one new target. After a surge, that can leave [little for the next intervals](#limits).
 - **Each call replaces any target that's waiting,** so asking for the one in force only cancels that.
 
 ## Groups
@@ -133,13 +135,16 @@ ungrouped: kept 948 of 49995 (places taken: 50, overflowed: 18745)
 - **Repeats.** Events that are out of order can look like a clock that keeps going back, and the sampler would rather keep too little than everything. So going back is a repeat if the call's time is earlier than ten intervals after that of the call that last took the sampler back, which includes any time before that call's. The first repeat needs a run of 1,000 events in place of 100, the second 10,000, and each further one ten times as many. Nothing lowers that number, not even a silence, and only a repeat raises it. A call whose run is too short is an ordinary late call, and the run goes on.
 
 ## Limits
+- **Identifiers must be short-lived, like a trace's, or far more numerous than the rates.** At a given rate, an identifier is always kept or always dropped. So with a few lasting ones, such as hosts or users, a key may keep nothing for many intervals. And when one of them is kept, it can set off a surge, so the sums of weights are wrong even on average. With 20 identifiers for a key at 50 times the target, about two such sets in three kept nothing in twenty intervals, yet the sums averaged 1.6 times the true count.
 - **The order of rates stops at each overflow.** A rare key in a busy overflow is thinned with the rest, and while a flood of one-off keys lasts, a rare key that's new, or that missed an interval in which others sent, seldom gets a place, unless it's in another group than the flood. A key that leaves the overflow starts as a new key does, so for an interval it can be thinned less than a rarer one.
 - **The target wins over rare keys.** They're thinned too if they alone exceed the budget. Another key's surge lowers the budget for all, as overshoot does, so even rare keys that fit the target can be thinned then.
 - **Rates are whole and steady, even when that leaves volume under the target.** A steady 1,400 events under a target of 1,000 keep about 700.
 - **Overshoot can linger while busy keys swap places.** If many of them move between the places and the overflow in every interval, each starts as a new key, so overshoot settles above zero and is never all paid back. Volume still holds at the target, but the budget is lower. Give the busy keys enough places to avoid it.
+- **Lowering the target after a surge can starve the next intervals.** What the surge kept beyond the old target is paid back under the new one, up to nine new targets. Going from 10,000 to 1,000 after an interval that kept 16,401, the next nine kept only 129 to 624, and rare errors were thinned. To avoid it, lower the target when `overshoot()` is small and the current interval isn't surging.
 - **No shortfall is saved up.** A quiet night doesn't pay for a flood in the morning.
-- **After a bad time, volume is low until the sampler goes back,** and rare keys may be thinned. That takes 100 events and two intervals, and starts again with each further bad time that isn't late.
-- **A long unbroken backlog of old events takes the sampler back too.** That costs extra volume, since each old interval gets a target of its own, and the return to the present counts as a silence.
+- **After a bad time, volume is low until the sampler goes back,** and rare keys may be thinned. The first time, that takes 100 events and two intervals, and the wait starts again with each further bad time that isn't late.
+- **Recovery from a second bad time can take ten intervals,** since going back any sooner is a repeat. It can take longer if the clock is set back again and again, or if a bad time itself took the sampler back. Then the times may be far before that of the call that last took it back, so it waits for a repeat's full run, or for them to catch up.
+- **Long backlogs of old events still cost extra volume.** One that's unbroken can take the sampler back, and then each old interval gets a target of its own, and the return to the present counts as a silence.
 - **An interval with even one event isn't empty.** One stray event between two batches replaces the first batch's counts, so the second is met as a surge of new keys, and can keep several times the target. Use an interval that's no shorter than the time between batches.
 
 ## What's proved
@@ -170,6 +175,7 @@ A key in an overflow goes by that whole overflow's counts, and shares its rate. 
 - When an interval with events ends, a key's estimate becomes the count under its own name, or the overflow's count if the key is now in the overflow.
 - Up to nine empty intervals in a row change no count, estimate or place, and the tenth clears them all.
 - The sampler goes back exactly when [the rule](#how-rates-are-set) says, and that ends one interval. Intervals stay on their grid, and each new one holds the time of the call that began it.
+- However much traffic comes, and in whatever order, a sampler that has gone back does so again only ten intervals or more after the time of the call that last took it back, or by a repeat with its full run. That run is 1,000 events at first. Each repeat makes it ten times as long, and nothing else changes it.
 
 **Groups and places**
 - A key's group is the first that it matches.
@@ -185,9 +191,10 @@ A key in an overflow goes by that whole overflow's counts, and shares its rate. 
 
 **Only tested**
 - That volume ends up near the target, including in a surge, in batches, after a bad time and after a change of target.
+- That timestamps which are off by up to a minute, with an interval of 10 s, don't multiply the volume.
 - That each recalculation gives the search the right estimates and the right budget, and measures each pace over the right events and time. So it's only tested that a raise gives common keys more detail.
 - That a raise lowers estimates just as [described](#changing-the-target), and that a waiting target changes no answer of later calls until the interval ends.
-- That the hash spreads identifiers evenly over its range, so that weights add up to about the true count.
+- That the hash spreads identifiers evenly over its range, so that with short-lived identifiers, weights add up to about the true count.
 - Which keys and rates `rates()` lists, and the rate that's reported for an overflow while no key is in it.
 - That a group which matches no key changes no answer.
 
