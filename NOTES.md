@@ -1,8 +1,5 @@
 # Notes
 
-## Open question
-**May raising the target lower a surge's estimates?** The ticket fits the rates to the estimates, but after a surge that alone can break rules 3 and 4, and rule 9 forbids mending the order by thinning a key more. So a raise first takes back some projected paces, as the first two of the other rules say. The alternative is to exempt a raise from rules 3 and 4.
-
 ## Rules that must always hold
 Here and below, "the last interval" and "the last two" skip empty ones, until the tenth in a row clears every count and place. A key's places and overflow are its group's, and the ungrouped keys have theirs as a group does.
 
