@@ -135,7 +135,7 @@ ungrouped: kept 948 of 49995 (places taken: 50, overflowed: 18745)
 - **Repeats.** Events that are out of order can look like a clock that keeps going back, and the sampler would rather keep too little than everything. So going back is a repeat if the call's time is earlier than ten intervals after that of the call that last took the sampler back, which includes any time before that call's. The first repeat needs a run of 1,000 events in place of 100, the second 10,000, and each further one ten times as many. Nothing lowers that number, not even a silence, and only a repeat raises it. A call whose run is too short is an ordinary late call, and the run goes on.
 
 ## Limits
-- **Identifiers must be short-lived, like a trace's, or far more numerous than the rates.** At a given rate, an identifier is always kept or always dropped. So with a few lasting ones, such as hosts or users, a key may keep nothing for many intervals. And when one of them is kept, it can set off a surge, so the sums of weights are wrong even on average. With 20 identifiers for a key at 50 times the target, about two such sets in three kept nothing in twenty intervals, yet the sums averaged 1.6 times the true count.
+- **Identifiers must be short-lived, like a trace's, or far more numerous than the rates.** At a given rate, an identifier is always kept or always dropped. So with a few lasting ones, such as hosts or users, a key may keep nothing for many intervals. And since the rates react to which of them are kept, the sums of weights come out too high on average. With 20 identifiers for a key at 50 times the target, about two such sets in three kept nothing in twenty intervals, yet the sums averaged 1.6 times the true count.
 - **The order of rates stops at each overflow.** A rare key in a busy overflow is thinned with the rest, and while a flood of one-off keys lasts, a rare key that's new, or that missed an interval in which others sent, seldom gets a place, unless it's in another group than the flood. A key that leaves the overflow starts as a new key does, so for an interval it can be thinned less than a rarer one.
 - **The target wins over rare keys.** They're thinned too if they alone exceed the budget. Another key's surge lowers the budget for all, as overshoot does, so even rare keys that fit the target can be thinned then.
 - **Rates are whole and steady, even when that leaves volume under the target.** A steady 1,400 events under a target of 1,000 keep about 700.
