@@ -1,5 +1,6 @@
 import sampler { Sampler, Settings }
 import ./feed { Feed, at, interval, lucky_id, weights }
+import ./stream { Stream }
 
 test "volume returns to the target after one event that's stamped a year ahead" {
   var events = Sampler.new(Settings { target: 100, interval }, at(0s)), kept = 0
@@ -208,4 +209,39 @@ test "volume returns to the target after a second bad time takes the sampler onl
   }
 
   expect 900 <= kept <= 1100
+}
+
+test "asking for a target can take the sampler back, and a lower one then waits" {
+  var stream = Stream.new(1000)
+  stream.events.advance(at(1000s))
+  _ = stream.send(5s, [("a", 100)])
+  stream.events.set_target(10, at(25s))
+  expect stream.events.report()[0].events == 0
+  expect stream.events.settings.target == 1000 and stream.standing("a") == (100, 1)
+
+  stream.events.advance(at(30s))
+  expect stream.events.settings.target == 10 and stream.events.rate("a") == 10
+}
+
+test "the event that completes a repeat's run doesn't take the sampler back, but the next does" {
+  var stream = Stream.new(1000)
+  stream.events.advance(at(1000s))
+  _ = stream.send(5s, [("a", 100)])
+  for time in [25s, 1000s] { stream.events.advance(at(time)) }
+  _ = stream.send(5s, [("a", 999)])
+  _ = stream.send(25s, [("a", 1)])
+  expect stream.events.report()[0].events == 1000
+
+  _ = stream.send(25s, [("a", 1)])
+  expect stream.events.report()[0].events == 1 and stream.events.estimate("a") == 1000
+}
+
+test "a source whose clock is stuck far ahead stops intervals from ending, while it keeps sending" {
+  var stream = Stream.new(1000)
+  for round in 0..10 {
+    for n in 0..5000 { _ = stream.send(interval * round + 2ms * n, [("a", 1)]) }
+    _ = stream.send(24h, [("a", 1)])
+  }
+
+  expect stream.events.report()[0].events == 45_010 and stream.events.report()[0].kept == 1292
 }

@@ -1,5 +1,6 @@
 import sampler { Sampler, Settings }
 import ./feed { Feed, at, interval, weights }
+import ./stream { Stream }
 
 test "traffic within the target is kept whole" {
   var run = Feed.new(Settings { target: 100, interval })
@@ -57,4 +58,17 @@ test "the ends of the ranges of times and targets work" {
   var events = Sampler.new(settings, MonotonicTime.distant_past())
   expect events.sample("", "", MonotonicTime.distant_past()) == 1
   expect events.sample("", "", MonotonicTime.distant_future()) == 1
+}
+
+test "the interval in which traffic falls keeps almost nothing" {
+  var stream = Stream.new(1000), kept = List<Int>()
+  for round, count in [100_000, 500, 100_000, 500] {
+    for n in 0..count {
+      _ = stream.send(interval * round + interval * n / count, [("a", 1)])
+    }
+
+    kept.push(stream.events.kept())
+  }
+
+  expect kept == [1606, 4, 1610, 2]
 }

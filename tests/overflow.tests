@@ -1,5 +1,6 @@
 import sampler { Sampler, Settings }
 import ./feed { Feed, at, interval, one_off_keys, weights }
+import ./stream { Stream }
 
 test "excess keys share the rate of one key with their total count" {
   var run = Feed.new(Settings { target: 1000, interval, max_keys: 1 })
@@ -93,4 +94,13 @@ fn errors_through_flood(max_keys: Int) -> (Int, Int) {
 test "a regular error stays whole through a flood with 100 places, but not with 500" {
   expect errors_through_flood(100) == (35, 1)
   expect errors_through_flood(500).1 == 5
+}
+
+test "regular keys that fill the places keep a new one in the overflow, though it comes first" {
+  var stream = Stream.new(1000, 2)
+  for time in [0s, 10s] { _ = stream.send(time, [("a", 1), ("b", 1)]) }
+  for time in [20s, 30s] { _ = stream.send(time, [("c", 1), ("a", 1), ("b", 1)]) }
+  expect stream.events.is_overflow("c") and stream.events.rates().keys().sorted() == ["a", "b"]
+  row = stream.events.report()[0]
+  expect (row.places_taken, row.events, row.overflowed, row.kept) == (2, 3, 1, 3)
 }

@@ -1,5 +1,6 @@
 import sampler { Sampler, Settings }
 import ./feed { at, interval, lucky_id }
+import ./stream { Stream }
 
 test "batches that come every other interval settle near the target" {
   var events = Sampler.new(Settings { target: 100, interval: 30s }, at(0s)), kept = 0
@@ -89,4 +90,13 @@ test "an interval with one event isn't empty, even if it's dropped, late or in t
   expect events.sample("a", "trace-0", at(each(0s, interval))) is none
   events.advance(at(interval * 2))
   expect events.estimate("a") == 1
+}
+
+test "a raise doesn't break a silence" {
+  var stream = Stream.new(100)
+  _ = stream.send(0s, [("a", 1000)])
+  stream.events.set_target(200, at(100s))
+  expect stream.standing("a") == (1000, 5)
+  stream.events.advance(at(110s))
+  expect stream.standing("a") == (0, 1)
 }
