@@ -78,14 +78,14 @@ pub fn Ledger.surge_budget(self) -> Budget {
 }
 
 // Whether enough has been kept to call for an early recalculation, given how much had been kept at
-// the last one. The margin stops chance from passing for a surge, and spaces recalculations out.
-pub fn Ledger.is_surging(self, kept_at_recalculation: Count) -> Bool {
+// the last surge, if any. The margin stops chance from passing for a surge, and spaces surges out.
+pub fn Ledger.is_surging(self, kept_before_window: Count) -> Bool {
   claim if @overshoot == 0 and @kept <= @target { not result }
-  spec allowed = max(@budget_after(0), kept_at_recalculation * one_event)
+  spec allowed = max(@budget_after(0), kept_before_window * one_event)
   claim result == (8 * (@kept * one_event - allowed) > @target * one_event)
 
   margin = @target * one_event / 8
-  (@kept - kept_at_recalculation) * one_event > margin and @kept * one_event > @budget() + margin
+  (@kept - kept_before_window) * one_event > margin and @kept * one_event > @budget() + margin
 }
 
 // This is target² / (target + owed). That's about `target - owed` while little is owed, but it

@@ -1,5 +1,9 @@
-// Puts the paces that a surge projects into the order of the keys' counts. A short burst has a high
-// pace, and on its own that would thin its key more than one that has had far more events.
+// Keeps projected paces in the order of the keys' counts, so that no key is thinned more than a
+// commoner one.
+//
+// In a surge, a short burst has a higher pace than a key that has had far more events, so
+// `highest_by_count` lifts the commoner key to match. At a raise of the target no rate may get
+// sparser, so `lowest_by_standing` brings the rarer key down instead.
 
 import ./shares { Count }
 

@@ -8,15 +8,16 @@ import ./shares { Count }
 // interval. A steeper surge is caught by the recalculations that follow.
 const max_extrapolation = 32
 
-// `last` is how many events the last interval brought, and `seen` how many this one has. `recent`
-// counts those since the last recalculation, and `pace` is what a surge has projected, if anything.
-type Tally { last: Count = 0, seen: Count = 0, recent: Count = 0, pace: Count = 0 }
+// `last` is how many events the last interval brought, and `seen` how many this one has.
+// `in_window` counts those since the last surge or the start of the interval, and `pace` is what a
+// surge has projected, if anything.
+type Tally { last: Count = 0, seen: Count = 0, in_window: Count = 0, pace: Count = 0 }
   claim @seen > 0 or @pace == 0
-  claim @recent <= @seen
+  claim @in_window <= @seen
 
 fn Tally.add(edit self) {
   @seen += 1
-  @recent += 1
+  @in_window += 1
 }
 
 // A key that outruns what was expected is thinned as it goes, without waiting for a recalculation.
@@ -30,16 +31,16 @@ spec fn pace(events: Int, window: Duration, interval: Duration) -> Int {
 
 // The key's own pace: what the last `window` projects, unless it already has a higher one.
 spec fn Tally.own_pace(self, window: Duration, interval: Duration, rare_limit: Int) -> Int {
-  if @seen > rare_limit { max(@pace, pace(@recent, window, interval)) } else { @pace }
+  if @seen > rare_limit { max(@pace, pace(@in_window, window, interval)) } else { @pace }
 }
 
 fn Tally.project(self, window: Duration, interval: Duration, rare_limit: Count) -> Projection {
   claim result.count == @seen and result.pace == @own_pace(window, interval, rare_limit)
 
   at_pace = if window > 0s and interval / window < max_extrapolation {
-    Int(i128(@recent) * interval.micros() / window.micros())
+    Int(i128(@in_window) * interval.micros() / window.micros())
   } else {
-    @recent * max_extrapolation
+    @in_window * max_extrapolation
   }
 
   Projection { count: @seen, pace: if @seen > rare_limit { max(@pace, at_pace) } else { @pace } }
@@ -53,7 +54,7 @@ spec fn Tally.is_limited(self, was: Tally, limits: Map<Standing, Count>, rare_li
   limit = if was.seen > rare_limit { limits.get(was.standing()) else 0 } else { 0 }
   @last == was.last
     and @seen == was.seen
-    and @recent == was.recent
+    and @in_window == was.in_window
     and @pace == min(was.pace, limit)
 }
 
@@ -66,7 +67,7 @@ fn Tally.limited(self, limits: Map<Standing, Count>, rare_limit: Count) -> Tally
 // The last interval's counts are apart from the places, so that a key which never comes back
 // doesn't hold a place for an interval. Here "the last interval" always skips any empty ones.
 pub type Pool {
-  pub readonly max_keys: Count,
+  pub readonly places: Count,
   current: Map<Text, Tally> = Map(),
   previous: Map<Text, Count> = Map(),
   overflow: Tally = Tally {},
@@ -77,16 +78,16 @@ pub type Pool {
 }
   claim @events == @current.values().sum(tally => tally.seen) + @overflow.seen
   claim @kept <= @events
-  claim @current.size <= @max_keys and @previous.size <= @max_keys
+  claim @current.size <= @places and @previous.size <= @places
   claim every _, count in @previous { count > 0 }
   claim every key, tally in @current { tally.last == (@previous.get(key) else 0) }
 
-pub fn Pool.new(max_keys: Count) -> Pool { Pool { max_keys } }
+pub fn Pool.new(places: Count) -> Pool { Pool { places } }
 
 pub fn Pool.is_overflow(self, key: Str) -> Bool {
-  claim result == (@places_taken() == @max_keys and not @has_place(key))
+  claim result == (@places_taken() == @places and not @has_place(key))
 
-  @current.size >= @max_keys and not @current.has(key)
+  @current.size >= @places and not @current.has(key)
 }
 
 pub fn Pool.overflow_estimate(self) -> Count { @overflow.estimate() }
@@ -100,8 +101,8 @@ pub fn Pool.estimate(self, key: Str) -> Count {
   @previous.get(key) else 0
 }
 
-// The keys that have an estimate of their own.
-pub fn Pool.keys(self) -> List<Text> {
+// The keys of this interval and the last that have an estimate of their own.
+pub fn Pool.recent_keys(self) -> List<Text> {
   awaited = @previous.keys().filter(key => not @current.has(key) and not @is_overflow(key))
   @current.keys() + awaited
 }
@@ -124,9 +125,9 @@ pub spec fn Pool.last_count(self, key: Str) -> Int {
   if @is_overflow(key) { @overflow.last } else { @last_seen(key) }
 }
 
-// The part of this interval's count that has come since the last recalculation.
-pub spec fn Pool.recent(self, key: Str) -> Int {
-  if @is_overflow(key) { @overflow.recent } else { @current.get(key)?.recent else 0 }
+// The part of this interval's count that has come since the last surge, or all if there was none.
+pub spec fn Pool.in_window(self, key: Str) -> Int {
+  if @is_overflow(key) { @overflow.in_window } else { @current.get(key)?.in_window else 0 }
 }
 
 // What the key's estimate would be after an early recalculation, going by its own pace.
@@ -138,7 +139,7 @@ pub spec fn Pool.projection(
   rare_limit: Int,
 ) -> Int {
   if @count(key) <= rare_limit { return @estimate(key) }
-  max(@estimate(key), pace(@recent(key), window, interval))
+  max(@estimate(key), pace(@in_window(key), window, interval))
 }
 
 // Whether some key that has had at most `count` events has `estimate` as its own pace. The overflow
@@ -178,7 +179,7 @@ pub fn Pool.add(edit self, key: Str, is_kept: Bool) {
   claim if not (old self).is_overflow(key) { @seen(key) == (old self).seen(key) + 1 }
   claim every other: Text { other == key or @seen(other) == (old self).seen(other) }
   claim @overflow_seen() == (old self).overflow_seen() + Int((old self).is_overflow(key))
-  claim @recent(key) == (old self).recent(key) + 1
+  claim @in_window(key) == (old self).in_window(key) + 1
   claim @need(key) == max((old self).need(key), (old self).count(key) + 1)
 
   // The key takes a place if one is free, and brings its estimate with it.
@@ -199,7 +200,7 @@ pub fn Pool.add(edit self, key: Str, is_kept: Bool) {
   } else if @is_overflow(key) {
     @overflow.add()
   } else {
-    @current[key] = Tally { last: @previous.get(key) else 0, seen: 1, recent: 1 }
+    @current[key] = Tally { last: @previous.get(key) else 0, seen: 1, in_window: 1 }
   }
 
   @events += 1
@@ -236,7 +237,7 @@ pub fn Pool.projections(
 
 // Whether the two pools differ in nothing but their paces.
 pub spec fn Pool.has_same_counts_as(self, other: Pool) -> Bool {
-  @max_keys == other.max_keys
+  @places == other.places
     and @places_taken() == other.places_taken()
     and identical(@previous, other.previous)
     and @events == other.events
@@ -252,7 +253,7 @@ pub spec fn Pool.has_same_counts_as(self, other: Pool) -> Bool {
 pub spec fn Pool.has_paces(self, pace_by_count: Map<Count, Count>, before: Pool) -> Bool {
   @has_same_counts_as(before)
     and (every key: Text {
-      @recent(key) == 0
+      @in_window(key) == 0
         and (@count(key) == 0 or pace_by_count.has(@count(key)))
         and @estimate(key) == max(@need(key), pace_by_count.get(@count(key)) else 0)
     })
@@ -263,17 +264,17 @@ pub spec fn Pool.has_paces(self, pace_by_count: Map<Count, Count>, before: Pool)
     }
 }
 
-// Gives each key the pace that goes with its count, and starts to measure the next.
+// Gives each key the pace that goes with its count, and starts a new window.
 pub fn Pool.set_paces(edit self, pace_by_count: Map<Count, Count>) {
   proved require (pace_by_count.get(0) else 0) == 0
 
   claim @has_paces(pace_by_count, old self)
 
   for _, edit tally in @current {
-    tally = Tally { ..tally, recent: 0, pace: pace_by_count[tally.seen] }
+    tally = Tally { ..tally, in_window: 0, pace: pace_by_count[tally.seen] }
   }
 
-  @overflow = Tally { ..@overflow, recent: 0, pace: pace_by_count[@overflow.seen] }
+  @overflow = Tally { ..@overflow, in_window: 0, pace: pace_by_count[@overflow.seen] }
 }
 
 // The key's standing, or the whole overflow's if the key is in it.
@@ -299,7 +300,7 @@ pub spec fn Pool.has_limited_paces(
 ) -> Bool {
   @has_same_counts_as(before) and @spares_rare_keys(rare_limit) and every key: Text {
     limit = if @count(key) > rare_limit { limits.get(before.standing(key)) else 0 } else { 0 }
-    @recent(key) == before.recent(key)
+    @in_window(key) == before.in_window(key)
       and @estimate(key) == max(@need(key), min(before.estimate(key), limit))
   }
 }
@@ -337,7 +338,7 @@ pub fn Pool.forecast(self) -> List<Count> {
 
 // What competes for the budget when the target is raised.
 pub fn Pool.recent_estimates(self) -> List<Count> {
-  @with_overflow(@keys().map(key => @estimate(key)))
+  @with_overflow(@recent_keys().map(key => @estimate(key)))
 }
 
 // Whether this interval has had any event, kept or not.
@@ -349,7 +350,7 @@ pub fn Pool.has_events(self) -> Bool {
 
 // Whether this pool has the counts and places that `ended` leaves to the next interval.
 pub spec fn Pool.follows(self, ended: Pool) -> Bool {
-  @max_keys == ended.max_keys
+  @places == ended.places
     and max(@places_taken(), @last_places()) <= ended.places_taken()
     and @overflow_estimate() == ended.overflow_seen()
     and @is_overflow_in_use() == (ended.overflow_seen() > 0)

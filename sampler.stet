@@ -64,21 +64,22 @@ pub type Sampler {
   late_run: LateRun,
   setbacks: Setbacks,
 
-  // These are of the last surge or the start of the interval. Raising the target doesn't move them,
-  // or a run of small raises could put off a surge for good.
-  recalculated_at: MonotonicTime,
-  kept_at_recalculation: Count = 0,
+  // The window is the time since the last surge or the start of the interval, and the next surge is
+  // measured over it. A raise doesn't start a new one, or small raises could put off a surge for
+  // good.
+  window_start: MonotonicTime,
+  kept_before_window: Count = 0,
 
   // How much of this interval's volume the latest recalculation's budget counted as overshoot.
   kept_in_budget: ProofOnly<Count> = proof_only(0),
 }
   claim @ledger.target == @settings.target and @traffic.groups == @settings.groups
-  claim @traffic.ungrouped().max_keys == @settings.max_keys
-  claim @kept_in_budget <= @kept_at_recalculation <= @ledger.kept
+  claim @traffic.ungrouped().places == @settings.max_keys
+  claim @kept_in_budget <= @kept_before_window <= @ledger.kept
   claim @ledger.kept == @traffic.kept()
   claim @interval_start <= @latest
   // Together, these keep a rare key whole at all times.
-  claim @share >= @even_split()
+  claim @share >= @even_split_of_budget()
   claim @traffic.spares_rare_keys(@settings.target)
   // No call can give old intervals new targets any more easily than this.
   claim every pub method {
@@ -104,8 +105,8 @@ spec fn Sampler.has_earned_going_back(self, before: Sampler) -> Bool {
     }
 }
 
-// An even split of the latest recalculation's budget, as a Volume.
-spec fn Sampler.even_split(self) -> Int {
+// An even split of the latest recalculation's budget, in a Volume's fractions of an event.
+spec fn Sampler.even_split_of_budget(self) -> Int {
   @ledger.budget_after(@kept_in_budget) / @traffic.sharers()
 }
 
@@ -121,7 +122,7 @@ spec fn Sampler.has_rates_in_order(self) -> Bool {
 
 // This holds of every sampler, so no surge of other keys can break it.
 internal proof fn rare_key_is_kept_whole(events: Sampler, key: Str) {
-  require max(events.traffic.need(key), 1) * shares.one_event <= events.even_split()
+  require max(events.traffic.need(key), 1) * shares.one_event <= events.even_split_of_budget()
 
   claim events.rate(key) == 1
 
@@ -170,7 +171,7 @@ pub fn Sampler.new(settings: Settings, now: MonotonicTime) -> Sampler {
     latest: now,
     late_run: LateRun.new(),
     setbacks: Setbacks.new(),
-    recalculated_at: now,
+    window_start: now,
   }
 }
 
@@ -209,16 +210,16 @@ pub fn Sampler.sample(edit self, key: Str, id: [u8], now: MonotonicTime) -> Rate
   claim @settings == before.settings and @ledger.next_target == before.ledger.next_target
 
   // Rates are recalculated early at the very event that makes a surge, and at no other.
-  spec earlier = before.kept_at_recalculation
+  spec earlier = before.kept_before_window
   claim if result is not none and @ledger.is_surging(earlier) {
-    @kept_at_recalculation == @kept() and @kept_in_budget == @kept() and @traffic.recent(key) == 0
+    @kept_before_window == @kept() and @kept_in_budget == @kept() and @traffic.in_window(key) == 0
   } else {
-    @kept_at_recalculation == earlier
+    @kept_before_window == earlier
       and @kept_in_budget == before.kept_in_budget
       and @share == before.share
   }
 
-  claim if @kept_at_recalculation != earlier { @has_rates_in_order() }
+  claim if @kept_before_window != earlier { @has_rates_in_order() }
 
   // It counts in the interval that `advance` leaves, and adds to the run if it's late for that one.
   claim @interval_start == before.interval_start and @setbacks == before.setbacks
@@ -238,7 +239,7 @@ pub fn Sampler.sample(edit self, key: Str, id: [u8], now: MonotonicTime) -> Rate
   proof shares.split_shrinks(budget, budget, @traffic.sharers(), keys)
   if weight is not none {
     @ledger.add_kept()
-    if @ledger.is_surging(@kept_at_recalculation) { @tighten() }
+    if @ledger.is_surging(@kept_before_window) { @tighten() }
   }
 
   weight
@@ -277,8 +278,10 @@ pub fn Sampler.overflow_rate(self) -> Rate { @rate_at(@traffic.ungrouped().overf
 // new keys would all be kept, however small the share.
 fn Sampler.rate_at(self, estimate: Count) -> Rate { shares.rate_for(max(estimate, 1), @share) }
 
-// The rate in force for each recent key that isn't in an overflow.
-pub fn Sampler.rates(self) -> Map<Text, Rate> { Map.of(@traffic.keys(), key => (key, @rate(key))) }
+// The rate in force for each key of this interval or the last that isn't in an overflow.
+pub fn Sampler.rates(self) -> Map<Text, Rate> {
+  Map.of(@traffic.recent_keys(), key => (key, @rate(key)))
+}
 
 // How many events have been kept in the current interval.
 pub fn Sampler.kept(self) -> Count { @ledger.kept }
@@ -419,11 +422,11 @@ pub fn Sampler.advance(edit self, now: MonotonicTime) {
   }
 
   // A first surge's pace is measured from the start of its interval.
-  claim if ended >= 1 { @recalculated_at == @interval_start }
+  claim if ended >= 1 { @window_start == @interval_start }
 
   // Nothing is left of the last interval's surges: neither their paces, nor their lower budgets.
   claim if ended >= 1 {
-    @kept_at_recalculation == 0 and every key: Text { @estimate(key) == @traffic.need(key) }
+    @kept_before_window == 0 and every key: Text { @estimate(key) == @traffic.need(key) }
   }
 
   // However common the others were, a key that needs no more than an even split is whole.
@@ -450,8 +453,8 @@ pub fn Sampler.advance(edit self, now: MonotonicTime) {
   spec steps = elapsed.micros().floor_div(interval.micros())
   prove (@interval_start - old @interval_start).micros() == steps * interval.micros()
   @latest = now
-  @recalculated_at = @interval_start
-  @kept_at_recalculation = 0
+  @window_start = @interval_start
+  @kept_before_window = 0
   @kept_in_budget = proof_only(0)
   @ledger.end_intervals(intervals_ended)
   @settings.target = @ledger.target
@@ -484,9 +487,9 @@ pub fn Sampler.set_target(edit self, target: Target, now: MonotonicTime) {
   // It doesn't move the interval, or what the next surge is measured from.
   claim @interval_start == before.interval_start and @late_run == before.late_run
   claim @setbacks == before.setbacks
-  claim @recalculated_at == before.recalculated_at and @latest == before.latest
-  claim @kept_at_recalculation == before.kept_at_recalculation
-  claim every key: Text { @traffic.recent(key) == before.traffic.recent(key) }
+  claim @window_start == before.window_start and @latest == before.latest
+  claim @kept_before_window == before.kept_before_window
+  claim every key: Text { @traffic.in_window(key) == before.traffic.in_window(key) }
 
   // Nobody who asks for more detail gets less, and a raise is a recalculation like any other.
   claim every key: Text { @rate(key) <= before.rate(key) }
@@ -526,13 +529,13 @@ fn Sampler.raise_target(edit self, target: Target) {
   }
 }
 
-// Recalculates the rates ahead of the interval's end, from each key's pace since the last time.
+// Recalculates the rates ahead of the interval's end, from each key's pace in the window.
 fn Sampler.tighten(edit self) {
   claim @has_rates_in_order()
   claim every key: Text { @rate(key) >= (old self).rate(key) }
 
   // Each estimate rises to its key's own pace, or to that of a key that has had no more events.
-  spec window = old @latest - old @recalculated_at
+  spec window = old @latest - old @window_start
   spec interval = (old @settings).interval
   spec target = (old @settings).target
   claim every key: Text {
@@ -544,14 +547,15 @@ fn Sampler.tighten(edit self) {
   }
 
   claim every key: Text { @traffic.need(key) == (old @traffic).need(key) }
-  claim @traffic.has_same_counts_as(old @traffic) and every key: Text { @traffic.recent(key) == 0 }
-  claim @recalculated_at == old @latest and @kept_at_recalculation == @kept()
+  claim @traffic.has_same_counts_as(old @traffic)
+    and every key: Text { @traffic.in_window(key) == 0 }
+  claim @window_start == old @latest and @kept_before_window == @kept()
   claim @kept_in_budget == @kept()
 
-  estimates = @traffic.project(@latest - @recalculated_at, @settings.interval, @settings.target)
+  estimates = @traffic.project(@latest - @window_start, @settings.interval, @settings.target)
   @share = min(@share, shares.fit_share(estimates, @ledger.surge_budget()))
-  @recalculated_at = @latest
-  @kept_at_recalculation = @ledger.kept
+  @window_start = @latest
+  @kept_before_window = @ledger.kept
   @kept_in_budget = proof_only(@ledger.kept)
 
   spec budget = @ledger.budget_after(@ledger.kept)

@@ -19,7 +19,7 @@ pub type Traffic {
   pub readonly empty_intervals: Count = 0,
 }
   claim @pools.size == @groups.size + 1
-  claim every position, group in @groups { @pools[position].max_keys == group.places }
+  claim every position, group in @groups { @pools[position].places == group.places }
 
   // No place is ever lent.
   claim every position, pool in @pools {
@@ -32,9 +32,9 @@ fn pool_position(key_groups: [Group], key: Str) -> Size {
   groups.find(key_groups, key) else key_groups.size
 }
 
-pub fn Traffic.new(key_groups: [Group], max_keys: Count) -> Traffic {
+pub fn Traffic.new(key_groups: [Group], ungrouped_places: Count) -> Traffic {
   var pools = key_groups.map(group => Pool.new(group.places))
-  pools.push(Pool.new(max_keys))
+  pools.push(Pool.new(ungrouped_places))
   Traffic { groups: key_groups, pools }
 }
 
@@ -52,15 +52,15 @@ pub fn Traffic.is_overflow(self, key: Str) -> Bool { @pool(key).is_overflow(key)
 
 pub fn Traffic.estimate(self, key: Str) -> Count { @pool(key).estimate(key) }
 
-// The keys that have an estimate of their own.
-pub fn Traffic.keys(self) -> List<Text> { @pools.flat_map(pool => pool.keys()) }
+// The keys of this interval and the last that have an estimate of their own.
+pub fn Traffic.recent_keys(self) -> List<Text> { @pools.flat_map(pool => pool.recent_keys()) }
 
 // These are what the key's pool says of it.
 pub spec fn Traffic.seen(self, key: Str) -> Int { @pool(key).seen(key) }
 pub spec fn Traffic.last_seen(self, key: Str) -> Int { @pool(key).last_seen(key) }
 pub spec fn Traffic.count(self, key: Str) -> Int { @pool(key).count(key) }
 pub spec fn Traffic.last_count(self, key: Str) -> Int { @pool(key).last_count(key) }
-pub spec fn Traffic.recent(self, key: Str) -> Int { @pool(key).recent(key) }
+pub spec fn Traffic.in_window(self, key: Str) -> Int { @pool(key).in_window(key) }
 pub spec fn Traffic.need(self, key: Str) -> Int { @pool(key).need(key) }
 pub spec fn Traffic.standing(self, key: Str) -> Standing { @pool(key).standing(key) }
 pub spec fn Traffic.has_place(self, key: Str) -> Bool { @pool(key).has_place(key) }
@@ -139,7 +139,8 @@ fn Traffic.count_sharing_overflows(self) -> Int {
   @pools[..@groups.size].count(pool => pool.is_overflow_in_use()) + 1
 }
 
-fn Traffic.even_split(self, target: Count) -> Count {
+// An even split of `target`, in whole events. A key that has had no more is never given a pace.
+fn Traffic.rare_limit(self, target: Count) -> Count {
   claim result == target / @current_sharers()
 
   places = @pools.sum(pool => pool.places_taken())
@@ -211,7 +212,7 @@ pub fn Traffic.project(
     }
   }
 
-  claim every key: Text { @recent(key) == 0 }
+  claim every key: Text { @in_window(key) == 0 }
   claim every key: Text { @seen(key) == (old self).seen(key) }
   claim every key: Text { @need(key) == (old self).need(key) }
   claim every key: Text { @has_place(key) == (old self).has_place(key) }
@@ -251,8 +252,8 @@ fn Traffic.highest_paces(
     every count, pace in result { count > target / @current_sharers() or pace == 0 }
   }
 
-  even_split = @even_split(target)
-  projections = @pools.flat_map(pool => pool.projections(window, interval, even_split))
+  rare_limit = @rare_limit(target)
+  projections = @pools.flat_map(pool => pool.projections(window, interval, rare_limit))
   paces.highest_by_count(projections)
 }
 
@@ -276,11 +277,11 @@ pub fn Traffic.relax_paces(edit self, target: Count) {
     }
   }
 
-  claim every key: Text { @recent(key) == (old self).recent(key) }
+  claim every key: Text { @in_window(key) == (old self).in_window(key) }
   claim @has_same_counts_as(old self) and @kept() == (old self).kept()
 
   limits = @lowest_estimates()
-  @limit_paces(limits, @even_split(target))
+  @limit_paces(limits, @rare_limit(target))
   proof compare_totals(self, old self)
   proof compare_totals(old self, self)
   prove @current_sharers() == (old self).current_sharers()
@@ -365,7 +366,7 @@ pub fn Traffic.end_intervals(edit self, intervals: Count) -> List<Count> {
   claim every target: Int { @spares_rare_keys(target) }
   claim not @has_events() and @kept() == 0
   claim every key: Text { @count(key) == 0 }
-  claim every key: Text { @need(key) == @estimate(key) and @recent(key) == 0 }
+  claim every key: Text { @need(key) == @estimate(key) and @in_window(key) == 0 }
 
   claim if @empty_intervals >= 10 {
     (every pool in @pools { pool.overflow_estimate() == 0 }) and every key: Text {
@@ -406,13 +407,11 @@ fn Traffic.roll_over(edit self) {
 
 fn Traffic.clear(edit self) {
   claim @pools.size == (old @pools).size
-  claim every position, pool in @pools {
-    identical(pool, Pool.new((old @pools)[position].max_keys))
-  }
+  claim every position, pool in @pools { identical(pool, Pool.new((old @pools)[position].places)) }
 
   claim @sharers() == 1
 
-  for edit pool in @pools { pool = Pool.new(pool.max_keys) }
+  for edit pool in @pools { pool = Pool.new(pool.places) }
 }
 
 // Whether this interval has had any event, kept or not, in any group.
@@ -429,7 +428,7 @@ proof fn all_start_afresh(traffic: Traffic) {
   claim traffic.kept() == 0
   claim every target: Int { traffic.spares_rare_keys(target) }
   claim every key: Text {
-    traffic.need(key) == traffic.estimate(key) and traffic.recent(key) == 0
+    traffic.need(key) == traffic.estimate(key) and traffic.in_window(key) == 0
   }
 }
 

@@ -53,7 +53,7 @@ fn Pair.run(edit self, step: Step) {
 fn Pair.advance(edit self) {
   @events.advance(at(@now))
   @model.advance(@now)
-  if @model.recalculation.since.is_empty() { @expect_rates_in_order() }
+  if @model.window.counts.is_empty() { @expect_rates_in_order() }
 }
 
 // The rules for a new target go by the sampler's own answers, and not by the model's.
@@ -82,7 +82,7 @@ fn Pair.send(edit self, kind: Kind, id: Str, time: Duration) {
   expect @events.sample(kind.name, id, at(time)) == weight
   @model.add(kind.name, time, weight is not none)
   @sent += 1
-  if @model.recalculation.since.is_empty() { @expect_rates_in_order() }
+  if @model.window.counts.is_empty() { @expect_rates_in_order() }
 }
 
 fn Pair.expect_agreement(self) {

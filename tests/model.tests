@@ -22,8 +22,8 @@ pub data Period {
 
 pub fn Period.count(self, counter: Counter) -> Int { @counts.get(counter) else 0 }
 
-// The latest surge or start of an interval, and the events that have come since.
-pub data Recalculation { time: Duration = 0s, kept: Int = 0, since: Map<Counter, Int> = Map() }
+// The time since the latest surge or start of an interval, and the events that have come in it.
+pub data Window { start: Duration = 0s, kept_before: Int = 0, counts: Map<Counter, Int> = Map() }
 
 pub data Model {
   settings: Settings,
@@ -40,7 +40,7 @@ pub data Model {
   // The last interval that had events, and how many have ended empty since.
   last: Period = Period {},
   empty_intervals: Int = 0,
-  recalculation: Recalculation = Recalculation {},
+  window: Window = Window {},
 
   // The times of the late events that have come in a row.
   late_run: List<Duration> = [],
@@ -217,7 +217,7 @@ fn Model.end_interval(edit self, next_start: Duration) {
     @empty_intervals = 0
   }
 
-  @recalculation = Recalculation { time: @start }
+  @window = Window { start: @start }
   @kept_in_budget = 0
   @share = fit_share(@last.counts.values(), @budget())
 }
@@ -228,10 +228,10 @@ pub fn Model.add(edit self, key: Str, time: Duration, is_kept: Bool) {
   counter = @counter(key)
   if counter is :own(_) { @current.places.push_unique(key) }
   @current.counts.increment(counter)
-  @recalculation.since.increment(counter)
+  @window.counts.increment(counter)
   if is_kept { @current.kept_keys.push(key) }
 
-  allowed = max(@budget(), @recalculation.kept * one_event)
+  allowed = max(@budget(), @window.kept_before * one_event)
   if (@current.kept_keys.size * one_event - allowed) * 8 > @settings.target * one_event {
     @tighten()
   }
@@ -244,10 +244,10 @@ fn Model.tighten(edit self) {
   }
 
   ways = @current.places.size + @sharing_overflows()
-  window = (@latest - @recalculation.time).micros()
+  window = (@latest - @window.start).micros()
   for counter in counters {
     if @current.count(counter) * ways <= @settings.target { continue }
-    events = @recalculation.since.get(counter) else 0
+    events = @window.counts.get(counter) else 0
     measured = min(events * @settings.interval.micros() / max(window, 1), events * 32)
     pace = max(measured, @current.paces.get(counter) else 0)
     for other in counters {
@@ -257,7 +257,7 @@ fn Model.tighten(edit self) {
     }
   }
 
-  @recalculation = Recalculation { time: @latest, kept: @current.kept_keys.size }
+  @window = Window { start: @latest, kept_before: @current.kept_keys.size }
   @kept_in_budget = @current.kept_keys.size
   estimates = counters.map(counter => @estimate(counter))
   @share = min(@share, fit_share(estimates, @budget(@kept_in_budget)))
