@@ -64,6 +64,11 @@ fn Tally.limited(self, limits: Map<Standing, Count>, rare_limit: Count) -> Tally
   Tally { ..self, pace: if @seen > rare_limit { min(@pace, limits[@standing()]) } else { 0 } }
 }
 
+// Which keys compete for the budget, beside the overflow. When an interval begins it's those of the
+// last interval, in a surge it's those that have a place, and at a raise it's the recent keys,
+// which come from both.
+pub type Competitors = last_interval | placed | recent
+
 // The last interval's counts are apart from the places, so that a key which never comes back
 // doesn't hold a place for an interval. Here "the last interval" always skips any empty ones.
 pub type Pool {
@@ -103,9 +108,11 @@ pub fn Pool.estimate(self, key: Str) -> Count {
 
 // The keys of this interval and the last that have an estimate of their own.
 pub fn Pool.recent_keys(self) -> List<Text> {
-  awaited = @previous.keys().filter(key => not @current.has(key) and not @is_overflow(key))
-  @current.keys() + awaited
+  @current.keys() + @previous.keys().filter(key => @is_awaited(key))
 }
+
+// Whether the key has no place yet, and would get one with its next event.
+fn Pool.is_awaited(self, key: Str) -> Bool { not @current.has(key) and not @is_overflow(key) }
 
 // The events that have been counted in this interval under the key's own name.
 pub spec fn Pool.seen(self, key: Str) -> Int { @current.get(key)?.seen else 0 }
@@ -322,23 +329,28 @@ pub fn Pool.limit_paces(edit self, limits: Map<Standing, Count>, rare_limit: Cou
   @overflow = @overflow.limited(limits, rare_limit)
 }
 
-// What competes for the budget in a surge.
-pub fn Pool.estimates(self) -> List<Count> {
-  claim result.size == @places_taken() + Int(@is_overflow_in_use())
-
-  @with_overflow(@current.map((_, tally) => tally.estimate()))
+// How many keys those are.
+pub spec fn Pool.number_of(self, competitors: Competitors) -> Int {
+  match competitors {
+    :last_interval => @last_places()
+    :placed => @places_taken()
+    :recent => @places_taken() + @previous.keys().count(key => @is_awaited(key))
+  }
 }
 
-// What competes for the budget when an interval begins.
-pub fn Pool.forecast(self) -> List<Count> {
-  claim result.size == @last_places() + Int(@is_overflow_in_use())
+// The estimate of each of those keys, and the overflow's, which competes as one more key.
+pub fn Pool.estimates(self, competitors: Competitors) -> List<Count> {
+  claim result.size == @number_of(competitors) + Int(@is_overflow_in_use())
 
-  @with_overflow(@previous.values())
-}
+  var estimates = match competitors {
+    // As an interval begins, a key's estimate is just its last count.
+    :last_interval => @previous.values()
+    :placed => @current.map((_, tally) => tally.estimate())
+    :recent => @recent_keys().map(key => @estimate(key))
+  }
 
-// What competes for the budget when the target is raised.
-pub fn Pool.recent_estimates(self) -> List<Count> {
-  @with_overflow(@recent_keys().map(key => @estimate(key)))
+  if @overflow_estimate() > 0 { estimates.push(@overflow_estimate()) }
+  estimates
 }
 
 // Whether this interval has had any event, kept or not.
@@ -390,10 +402,4 @@ pub fn Pool.roll_over(edit self) {
   @overflow = Tally { last: @overflow.seen }
   @events = 0
   @kept = 0
-}
-
-// The overflow competes for the budget as one more key.
-fn Pool.with_overflow(self, take counts: List<Count>) -> List<Count> {
-  if @overflow_estimate() > 0 { counts.push(@overflow_estimate()) }
-  counts
 }

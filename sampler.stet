@@ -514,7 +514,7 @@ fn Sampler.raise_target(edit self, target: Target) {
   @kept_in_budget = proof_only(0)
   @traffic.relax_paces(target)
   budget = @ledger.budget()
-  fitted = shares.fit_share(@traffic.recent_estimates(), budget)
+  fitted = shares.fit_share(@traffic.estimates(:recent), budget)
 
   // The recent keys come from two intervals, so there may be more than an even split counts.
   @share = max(@share, max(fitted, budget / @traffic.count_sharers()))

@@ -2,7 +2,7 @@
 
 import ./groups { Group }
 import ./paces { Standing }
-import ./pool { Pool }
+import ./pool { Competitors, Pool }
 import ./shares { Count }
 
 // Counts and places outlast this many empty intervals in a row, so that a batch isn't taken for a
@@ -226,7 +226,7 @@ pub fn Traffic.project(
   proof compare_totals(self, old self)
   proof compare_totals(old self, self)
   prove @current_sharers() == (old self).current_sharers()
-  @estimates()
+  @estimates(:placed)
 }
 
 // For each count, the highest pace of any key or overflow, in any group, that has had no more.
@@ -311,39 +311,24 @@ fn Traffic.limit_paces(edit self, limits: Map<Standing, Count>, rare_limit: Coun
   for edit pool in @pools { pool.limit_paces(limits, rare_limit) }
 }
 
-// What competes for the budget in a surge.
-fn Traffic.estimates(self) -> List<Count> {
-  claim result.size <= @current_sharers()
+// What competes for the budget: the estimate of each of those keys, and of each overflow in use.
+pub fn Traffic.estimates(self, competitors: Competitors) -> List<Count> {
+  claim result.size == @pools.sum(pool => pool.number_of(competitors)) + overflows_in_use(@pools)
+  claim if competitors is :placed { result.size <= @current_sharers() }
 
-  var counts = List<Count>()
+  // The recent keys come from two intervals, so there may be more of them than a split counts.
+  claim competitors is :recent or result.size <= @sharers()
+
+  var estimates = List<Count>()
   for position, pool in @pools {
-    invariant counts.size
-      == @pools[..position].sum(done => done.places_taken()) + overflows_in_use(@pools[..position])
+    invariant estimates.size
+      == @pools[..position].sum(done => done.number_of(competitors))
+        + overflows_in_use(@pools[..position])
 
-    counts.append(pool.estimates())
+    estimates.append(pool.estimates(competitors))
   }
 
-  counts
-}
-
-// What competes for the budget when an interval begins.
-fn Traffic.forecast(self) -> List<Count> {
-  claim result.size <= @sharers()
-
-  var counts = List<Count>()
-  for position, pool in @pools {
-    invariant counts.size
-      == @pools[..position].sum(done => done.last_places()) + overflows_in_use(@pools[..position])
-
-    counts.append(pool.forecast())
-  }
-
-  counts
-}
-
-// What competes for the budget when the target is raised.
-pub fn Traffic.recent_estimates(self) -> List<Count> {
-  @pools.flat_map(pool => pool.recent_estimates())
+  estimates
 }
 
 // Whether each overflow's estimate is just what it had counted in `ended`.
@@ -392,7 +377,7 @@ pub fn Traffic.end_intervals(edit self, intervals: Count) -> List<Count> {
   if @empty_intervals > max_empty_intervals { @clear() }
   prove every pool in @pools { pool.events == 0 }
   proof all_start_afresh(self)
-  @forecast()
+  @estimates(:last_interval)
 }
 
 // Makes this interval's counts the last interval's, even in a group that had no events.
