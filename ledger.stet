@@ -1,4 +1,5 @@
 // Keeps account of volume against the target, and sets the budget that pays back any overshoot.
+// The target itself is in the sampler's settings, where callers read it.
 
 import ./shares { Budget, Count, one_event }
 
@@ -9,83 +10,72 @@ pub type Target = Int where it >= 1
 const max_targets_owed = 9
 
 pub type Ledger {
-  pub readonly target: Target,
-
-  // The target of the intervals after this one. It differs only while a lower one is waiting.
-  pub readonly next_target: Target,
-
   // The events that have been kept in the current interval.
   pub readonly kept: Count = 0,
 
   // What earlier intervals kept beyond the target, and later ones haven't yet made up for.
   pub readonly overshoot: Count = 0,
 }
-  claim @overshoot <= max_targets_owed * @target
-  claim @next_target <= @target
 
-pub fn Ledger.new(target: Target) -> Ledger { Ledger { target, next_target: target } }
+pub fn Ledger.new() -> Ledger { Ledger {} }
 
-// A higher target applies at once, and a lower one waits until the current interval ends.
-pub fn Ledger.set_target(edit self, target: Target) {
-  @target = max(@target, target)
-  @next_target = target
+pub spec fn Ledger.is_within_limit(self, target: Target) -> Bool {
+  @overshoot <= max_targets_owed * target
 }
 
 pub fn Ledger.add_kept(edit self) { @kept += 1 }
 
-// Closes the current interval under its own target, and any empty ones that followed it under the
-// next.
-pub fn Ledger.end_intervals(edit self, intervals: Count) {
+// Closes the current interval under `target`, and any empty ones that followed it under
+// `next_target`.
+pub fn Ledger.end_intervals(edit self, intervals: Count, target: Target, next_target: Target) {
   require intervals >= 1
 
   // Overshoot is carried in full up to the limit, and a shortfall is never saved up.
-  spec unpaid = old @overshoot + old @kept - old @target
-  claim @overshoot == max(min(unpaid, 9 * @target) - (intervals - 1) * @target, 0)
-  claim @kept == 0
-  claim @target == old @next_target and @next_target == @target
+  spec unpaid = old @overshoot + old @kept - target
+  claim @overshoot == max(min(unpaid, 9 * next_target) - (intervals - 1) * next_target, 0)
+  claim @kept == 0 and @is_within_limit(next_target)
 
-  excess = i128(@overshoot) + @kept - @target
-  @target = @next_target
-  owed = min(excess, i128(@target) * max_targets_owed)
-  @overshoot = Int(max(owed - i128(intervals - 1) * @target, 0))
+  excess = i128(@overshoot) + @kept - target
+  owed = min(excess, i128(next_target) * max_targets_owed)
+  @overshoot = Int(max(owed - i128(intervals - 1) * next_target, 0))
   @kept = 0
 }
 
 // The budget of a recalculation that's made when the interval has kept this many events.
-pub spec fn Ledger.budget_after(self, kept: Count) -> Int {
-  claim 1 <= result <= @target * one_event
+pub spec fn Ledger.budget_after(self, target: Target, kept: Count) -> Int {
+  claim 1 <= result <= target * one_event
 
-  @target * max(@target * one_event / (@target + @overshoot + kept), 1)
+  target * max(target * one_event / (target + @overshoot + kept), 1)
 }
 
 // The volume to plan for at the start of an interval.
-pub fn Ledger.budget(self) -> Budget {
-  claim if @overshoot == 0 { result == @target * one_event } else { result < @target * one_event }
-  claim result * 11 > @target * one_event
-  claim result == @budget_after(0)
+pub fn Ledger.budget(self, target: Target) -> Budget {
+  claim if @overshoot == 0 { result == target * one_event } else { result < target * one_event }
+  claim if @is_within_limit(target) { result * 11 > target * one_event }
+  claim result == @budget_after(target, 0)
 
-  budget_owing(@target, @overshoot)
+  budget_owing(target, @overshoot)
 }
 
 // The pace to hold for the rest of an interval whose budget is spent, as a volume per interval.
-pub fn Ledger.surge_budget(self) -> Budget {
-  claim result == @budget_after(@kept)
+pub fn Ledger.surge_budget(self, target: Target) -> Budget {
+  claim result == @budget_after(target, @kept)
 
   // A surge is never a way out of paying back overshoot.
-  claim result <= @budget()
+  claim result <= @budget(target)
 
-  budget_owing(@target, i128(@overshoot) + @kept)
+  budget_owing(target, i128(@overshoot) + @kept)
 }
 
 // Whether enough has been kept to call for an early recalculation, given how much had been kept at
 // the last surge, if any. The margin stops chance from passing for a surge, and spaces surges out.
-pub fn Ledger.is_surging(self, kept_before_window: Count) -> Bool {
-  claim if @overshoot == 0 and @kept <= @target { not result }
-  spec allowed = max(@budget_after(0), kept_before_window * one_event)
-  claim result == (8 * (@kept * one_event - allowed) > @target * one_event)
+pub fn Ledger.is_surging(self, target: Target, kept_before_window: Count) -> Bool {
+  claim if @overshoot == 0 and @kept <= target { not result }
+  spec allowed = max(@budget_after(target, 0), kept_before_window * one_event)
+  claim result == (8 * (@kept * one_event - allowed) > target * one_event)
 
-  margin = @target * one_event / 8
-  (@kept - kept_before_window) * one_event > margin and @kept * one_event > @budget() + margin
+  margin = target * one_event / 8
+  (@kept - kept_before_window) * one_event > margin and @kept * one_event > @budget(target) + margin
 }
 
 // This is target² / (target + owed). That's about `target - owed` while little is owed, but it

@@ -56,6 +56,9 @@ pub data ReportRow {
 // out of order.
 pub type Sampler {
   pub readonly settings: Settings,
+
+  // A lower target that takes over from `settings.target` when the current interval ends.
+  waiting_target: Target? = none,
   ledger: Ledger,
   traffic: Traffic,
   share: Volume,
@@ -73,8 +76,9 @@ pub type Sampler {
   // How much of this interval's volume the latest recalculation's budget counted as overshoot.
   kept_in_budget: ProofOnly<Count> = proof_only(0),
 }
-  claim @ledger.target == @settings.target and @traffic.groups == @settings.groups
-  claim @traffic.ungrouped().places == @settings.max_keys
+  claim if @waiting_target is some(target) { target < @settings.target }
+  claim @ledger.is_within_limit(@settings.target)
+  claim @traffic.groups == @settings.groups and @traffic.ungrouped().places == @settings.max_keys
   claim @kept_in_budget <= @kept_before_window <= @ledger.kept
   claim @ledger.kept == @traffic.kept()
   claim @interval_start <= @latest
@@ -107,7 +111,7 @@ spec fn Sampler.has_earned_going_back(self, before: Sampler) -> Bool {
 
 // An even split of the latest recalculation's budget, in a Volume's fractions of an event.
 spec fn Sampler.even_split_of_budget(self) -> Int {
-  @ledger.budget_after(@kept_in_budget) / @traffic.sharers()
+  @ledger.budget_after(@settings.target, @kept_in_budget) / @traffic.sharers()
 }
 
 // What every recalculation has to leave true. It goes by the events that were counted, since the
@@ -157,16 +161,16 @@ pub fn Sampler.new(settings: Settings, now: MonotonicTime) -> Sampler {
   claim result.settings == settings and result.kept() == 0 and result.overshoot() == 0
   claim every key: Text { result.estimate(key) == 0 and result.rate(key) == 1 }
   claim every pool in result.traffic.pools { pool.events == 0 and pool.places_taken() == 0 }
-  claim result.ledger.next_target == settings.target
+  claim result.waiting_target is none
   claim result.interval_start == now and result.late_run.events == 0
   claim result.setbacks.last is none and result.setbacks.events_to_repeat == 1000
 
-  unspent = Ledger.new(settings.target)
+  unspent = Ledger.new()
   Sampler {
     settings,
     ledger: unspent,
     traffic: Traffic.new(settings.groups, settings.max_keys),
-    share: shares.fit_share([], unspent.budget()),
+    share: shares.fit_share([], unspent.budget(settings.target)),
     interval_start: now,
     latest: now,
     late_run: LateRun.new(),
@@ -207,11 +211,11 @@ pub fn Sampler.sample(edit self, key: Str, id: [u8], now: MonotonicTime) -> Rate
   claim @rate(key) >= rate
 
   claim @kept() == before.kept() + Int(result is not none) and @overshoot() == before.overshoot()
-  claim @settings == before.settings and @ledger.next_target == before.ledger.next_target
+  claim @settings == before.settings and @waiting_target == before.waiting_target
 
   // Rates are recalculated early at the very event that makes a surge, and at no other.
   spec earlier = before.kept_before_window
-  claim if result is not none and @ledger.is_surging(earlier) {
+  claim if result is not none and @ledger.is_surging(@settings.target, earlier) {
     @kept_before_window == @kept() and @kept_in_budget == @kept() and @traffic.in_window(key) == 0
   } else {
     @kept_before_window == earlier
@@ -233,13 +237,13 @@ pub fn Sampler.sample(edit self, key: Str, id: [u8], now: MonotonicTime) -> Rate
   @advance(now)
   if now < @interval_start { @late_run.add(now) }
   weight = draws.judge(id, @rate(key), @settings.salt)
-  spec budget = @ledger.budget_after(@kept_in_budget)
+  spec budget = @ledger.budget_after(@settings.target, @kept_in_budget)
   spec keys = @traffic.sharers()
   @traffic.add(key, is_kept: weight is not none)
   proof shares.split_shrinks(budget, budget, @traffic.sharers(), keys)
   if weight is not none {
     @ledger.add_kept()
-    if @ledger.is_surging(@kept_before_window) { @tighten() }
+    if @ledger.is_surging(@settings.target, @kept_before_window) { @tighten() }
   }
 
   weight
@@ -338,9 +342,10 @@ pub fn Sampler.advance(edit self, now: MonotonicTime) {
 
   // The interval is settled under its own target, and then one that was waiting takes over.
   spec unpaid = (old self).overshoot() + (old self).kept() - (old @settings).target
-  spec target = (old @ledger).next_target
-  claim if ended >= 1 { @settings == Settings { ..old @settings, target } }
-  claim @ledger.next_target == target
+  spec target = (old @waiting_target) else (old @settings).target
+  claim if ended >= 1 {
+    @settings == Settings { ..old @settings, target } and @waiting_target is none
+  }
 
   claim now - @interval_start < @settings.interval
   claim if ended < 1 {
@@ -432,7 +437,9 @@ pub fn Sampler.advance(edit self, now: MonotonicTime) {
   // However common the others were, a key that needs no more than an even split is whole.
   claim if ended >= 1 {
     every key: Text {
-      if max(@estimate(key), 1) * keys * shares.one_event <= @ledger.budget() { @rate(key) == 1 }
+      if max(@estimate(key), 1) * keys * shares.one_event <= @ledger.budget(@settings.target) {
+        @rate(key) == 1
+      }
     }
   }
 
@@ -456,12 +463,13 @@ pub fn Sampler.advance(edit self, now: MonotonicTime) {
   @window_start = @interval_start
   @kept_before_window = 0
   @kept_in_budget = proof_only(0)
-  @ledger.end_intervals(intervals_ended)
-  @settings.target = @ledger.target
+  next_target = @waiting_target.take() else @settings.target
+  @ledger.end_intervals(intervals_ended, @settings.target, next_target)
+  @settings.target = next_target
   counts = @traffic.end_intervals(intervals_ended)
-  @share = shares.fit_share(counts, @ledger.budget())
+  @share = shares.fit_share(counts, @ledger.budget(@settings.target))
 
-  spec budget = @ledger.budget()
+  spec budget = @ledger.budget(@settings.target)
   proof shares.split_shrinks(budget, budget, @traffic.sharers(), max(counts.size, 1))
   proof shares.split_shrinks(budget, budget, keys, @traffic.sharers())
   prove every key: Text {
@@ -477,7 +485,7 @@ pub fn Sampler.set_target(edit self, target: Target, now: MonotonicTime) {
   spec before = advanced(old self, now)
   spec is_raise = target > before.settings.target
   claim @settings == if is_raise { Settings { ..before.settings, target } } else { before.settings }
-  claim @ledger.next_target == target
+  claim @waiting_target == if target < before.settings.target { target } else { none }
 
   // Beyond its advance, it changes no count of events, no place and no overshoot.
   claim @traffic.has_same_counts_as(before.traffic)
@@ -496,10 +504,13 @@ pub fn Sampler.set_target(edit self, target: Target, now: MonotonicTime) {
   claim if is_raise { @has_rates_in_order() and @kept_in_budget == 0 }
 
   // Any other target is only noted.
-  claim if not is_raise { identical(self, Sampler { ..before, ledger: @ledger }) }
+  claim if not is_raise {
+    identical(self, Sampler { ..before, waiting_target: @waiting_target })
+  }
 
   @advance(now)
-  if target > @settings.target { @raise_target(target) } else { @ledger.set_target(target) }
+  @waiting_target = if target < @settings.target { target } else { none }
+  if target > @settings.target { @raise_target(target) }
 }
 
 // Puts a higher target in force, and recalculates the rates for it.
@@ -509,11 +520,10 @@ fn Sampler.raise_target(edit self, target: Target) {
   claim @has_rates_in_order()
   claim every key: Text { @rate(key) <= (old self).rate(key) }
 
-  @ledger.set_target(target)
   @settings.target = target
   @kept_in_budget = proof_only(0)
   @traffic.relax_paces(target)
-  budget = @ledger.budget()
+  budget = @ledger.budget(target)
   fitted = shares.fit_share(@traffic.estimates(:recent), budget)
 
   // The recent keys come from two intervals, so there may be more than an even split counts.
@@ -553,13 +563,13 @@ fn Sampler.tighten(edit self) {
   claim @kept_in_budget == @kept()
 
   estimates = @traffic.project(@latest - @window_start, @settings.interval, @settings.target)
-  @share = min(@share, shares.fit_share(estimates, @ledger.surge_budget()))
+  @share = min(@share, shares.fit_share(estimates, @ledger.surge_budget(@settings.target)))
   @window_start = @latest
   @kept_before_window = @ledger.kept
   @kept_in_budget = proof_only(@ledger.kept)
 
-  spec budget = @ledger.budget_after(@ledger.kept)
-  spec earlier_budget = @ledger.budget_after(old @kept_in_budget)
+  spec budget = @ledger.budget_after(@settings.target, @ledger.kept)
+  spec earlier_budget = @ledger.budget_after(@settings.target, old @kept_in_budget)
   spec keys = @traffic.sharers()
   proof shares.split_shrinks(budget, earlier_budget, keys, keys)
   proof shares.split_shrinks(budget, budget, keys, max(estimates.size, 1))

@@ -81,6 +81,26 @@ test overshoot_after_lowering {
   40s => 60
 }
 
+// The target was 100. Returns the new target and the overshoot, once these intervals have ended.
+fn after_asking_for(target: Int, kept: Int, intervals: Int) -> (Int, Int) {
+  var stream = Stream.new(100)
+  stream.ask(target, 0s)
+  for _ in 0..kept { _ = stream.events.sample("a", lucky_id, at(0s)) }
+  expect stream.events.kept() == kept
+  stream.events.advance(at(interval * intervals))
+  (stream.target(), stream.events.overshoot())
+}
+
+test after_asking_for {
+  200, 250, 1  => (200, 50)
+  200, 5000, 2 => (200, 1600)
+  10, 100, 1   => (10, 0)
+  10, 150, 1   => (10, 50)
+  10, 150, 3   => (10, 30)
+  10, 250, 1   => (10, 90)
+  10, 250, 10  => (10, 0)
+}
+
 // The target just after the second call, and when the interval has ended.
 fn targets_after_second_call(target: Int) -> (Int, Int) {
   var stream = Stream.new(100)
