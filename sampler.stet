@@ -9,7 +9,7 @@ pub module
 
 import ./draws
 import ./groups
-import ./lateness { LateRun, Setbacks }
+import ./lateness { Lateness }
 import ./ledger { Ledger }
 import ./shares { Volume }
 import ./traffic { Traffic }
@@ -20,7 +20,7 @@ pub type Rate = draws.Rate
 pub type Count = shares.Count
 pub type Group = groups.Group
 pub type Target = ledger.Target
-pub type Interval = Duration where it > 0s
+pub type Interval = lateness.Interval
 
 pub data Settings {
   // How many events to keep in each interval, over all keys. `Sampler.set_target` changes it.
@@ -64,8 +64,7 @@ pub type Sampler {
   share: Volume,
   interval_start: MonotonicTime,
   latest: MonotonicTime,
-  late_run: LateRun,
-  setbacks: Setbacks,
+  lateness: Lateness,
 
   // The window is the time since the last surge or the start of the interval, and the next surge is
   // measured over it. A raise doesn't start a new one, or small raises could put off a surge for
@@ -90,22 +89,22 @@ pub type Sampler {
     if @interval_start < old @interval_start {
       @has_earned_going_back(old self)
     } else {
-      @setbacks == old @setbacks
+      @lateness.has_same_record_as(old @lateness)
     }
   }
 
 // The call that took the sampler back is on record. It came ten intervals or more after the last
 // that did, or else had a repeat's full run and made the next repeat ten times as hard.
 spec fn Sampler.has_earned_going_back(self, before: Sampler) -> Bool {
-  now = @setbacks.last else return false
+  now = @lateness.went_back_at else return false
   interval = @settings.interval
-  needed = before.setbacks.events_to_repeat
-  is_spaced = before.setbacks.last is not some(last) or (now - last) / interval >= 10
+  needed = before.lateness.events_to_repeat
+  is_spaced = before.lateness.went_back_at is not some(last) or (now - last) / interval >= 10
   0s <= now - @interval_start < interval
     and if is_spaced {
-      @setbacks.events_to_repeat == needed
+      @lateness.events_to_repeat == needed
     } else {
-      before.late_run.events >= needed and @setbacks.events_to_repeat == 10 * needed
+      before.lateness.run_events >= needed and @lateness.events_to_repeat == 10 * needed
     }
 }
 
@@ -162,8 +161,8 @@ pub fn Sampler.new(settings: Settings, now: MonotonicTime) -> Sampler {
   claim every key: Text { result.estimate(key) == 0 and result.rate(key) == 1 }
   claim every pool in result.traffic.pools { pool.events == 0 and pool.places_taken() == 0 }
   claim result.waiting_target is none
-  claim result.interval_start == now and result.late_run.events == 0
-  claim result.setbacks.last is none and result.setbacks.events_to_repeat == 1000
+  claim result.interval_start == now and result.lateness.run_events == 0
+  claim result.lateness.went_back_at is none and result.lateness.events_to_repeat == 1000
 
   unspent = Ledger.new()
   Sampler {
@@ -173,8 +172,7 @@ pub fn Sampler.new(settings: Settings, now: MonotonicTime) -> Sampler {
     share: shares.fit_share([], unspent.budget(settings.target)),
     interval_start: now,
     latest: now,
-    late_run: LateRun.new(),
-    setbacks: Setbacks.new(),
+    lateness: Lateness.new(),
     window_start: now,
   }
 }
@@ -226,16 +224,16 @@ pub fn Sampler.sample(edit self, key: Str, id: [u8], now: MonotonicTime) -> Rate
   claim if @kept_before_window != earlier { @has_rates_in_order() }
 
   // It counts in the interval that `advance` leaves, and adds to the run if it's late for that one.
-  claim @interval_start == before.interval_start and @setbacks == before.setbacks
+  claim @interval_start == before.interval_start and @lateness.has_same_record_as(before.lateness)
   claim if now < @interval_start {
-    @late_run.events == before.late_run.events + 1
-      and @late_run.earliest == min(before.late_run.earliest, now)
+    @lateness.run_events == before.lateness.run_events + 1
+      and @lateness.run_earliest == min(before.lateness.run_earliest, now)
   } else {
-    @late_run.events == 0
+    @lateness.run_events == 0
   }
 
   @advance(now)
-  if now < @interval_start { @late_run.add(now) }
+  if now < @interval_start { @lateness.add_to_run(now) }
   weight = draws.judge(id, @rate(key), @settings.salt)
   spec budget = @ledger.budget_after(@settings.target, @kept_in_budget)
   spec keys = @traffic.sharers()
@@ -326,10 +324,7 @@ pub fn Sampler.overshoot(self) -> Count { @ledger.overshoot }
 pub fn Sampler.advance(edit self, now: MonotonicTime) {
   spec interval = (old @settings).interval
   spec is_late = now < old @interval_start
-  spec run = old @late_run
-  spec is_repeat = (old @setbacks).last is some(last) and (now - last) / interval < 10
-  spec needed = if is_repeat { (old @setbacks).events_to_repeat } else { 100 }
-  spec goes_back = is_late and run.events >= needed and (now - run.earliest) / interval >= 2
+  spec goes_back = is_late and (old @lateness).shows_clock_went_back(now, interval)
 
   // Going back ends one ordinary interval, however far it goes.
   spec ended = if goes_back { 1 } else { (now - old @interval_start) / interval }
@@ -349,15 +344,20 @@ pub fn Sampler.advance(edit self, now: MonotonicTime) {
 
   claim now - @interval_start < @settings.interval
   claim if ended < 1 {
-    identical(self, Sampler { ..old self, latest: @latest, late_run: @late_run })
+    identical(self, Sampler { ..old self, latest: @latest, lateness: @lateness })
   }
 
   // The new interval is the one on the grid that holds `now`.
   claim if ended >= 1 { @interval_start <= now }
   claim (@interval_start - old @interval_start) % interval == 0s
   claim @latest == if ended >= 1 { now } else { max(old @latest, now) }
-  claim if is_late and not goes_back { @late_run == run } else { @late_run.events == 0 }
-  claim if goes_back { @setbacks.last == now }
+  claim if is_late and not goes_back {
+    @lateness == old @lateness
+  } else {
+    @lateness.run_events == 0
+  }
+
+  claim if goes_back { @lateness.went_back_at == now }
 
   claim if ended >= 1 {
     @overshoot() == max(min(unpaid, 9 * target) - (ended - 1) * target, 0)
@@ -445,11 +445,11 @@ pub fn Sampler.advance(edit self, now: MonotonicTime) {
 
   elapsed = now - @interval_start
   if elapsed < 0s {
-    if not @late_run.shows_clock_went_back(now, @settings.interval, @setbacks) { return }
-    @setbacks.add(now, @settings.interval)
+    if not @lateness.try_going_back(now, @settings.interval) { return }
+  } else {
+    @lateness.end_run()
   }
 
-  @late_run = LateRun.new()
   if 0s <= elapsed < @settings.interval {
     @latest = max(@latest, now)
     return
@@ -493,8 +493,7 @@ pub fn Sampler.set_target(edit self, target: Target, now: MonotonicTime) {
   claim @kept() == before.kept() and @overshoot() == before.overshoot()
 
   // It doesn't move the interval, or what the next surge is measured from.
-  claim @interval_start == before.interval_start and @late_run == before.late_run
-  claim @setbacks == before.setbacks
+  claim @interval_start == before.interval_start and @lateness == before.lateness
   claim @window_start == before.window_start and @latest == before.latest
   claim @kept_before_window == before.kept_before_window
   claim every key: Text { @traffic.in_window(key) == before.traffic.in_window(key) }
