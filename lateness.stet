@@ -7,8 +7,6 @@
 
 import ./shares { Count }
 
-pub type Interval = Duration where it > 0s
-
 const events_to_go_back = 100
 const intervals_to_go_back = 2
 const intervals_to_stop_repeating = 10
@@ -41,7 +39,9 @@ pub fn Lateness.end_run(edit self) {
 }
 
 // The rule for a late call at `now`. This must share no code or constant with `try_going_back`.
-pub spec fn Lateness.shows_clock_went_back(self, now: MonotonicTime, interval: Interval) -> Bool {
+pub spec fn Lateness.shows_clock_went_back(self, now: MonotonicTime, interval: Duration) -> Bool {
+  require interval > 0s
+
   is_repeat = @went_back_at is some(last) and (now - last) / interval < 10
   needed = if is_repeat { @events_to_repeat } else { 100 }
   @run_events >= needed and (now - @run_earliest) / interval >= 2
@@ -52,7 +52,12 @@ pub spec fn Lateness.has_same_record_as(self, other: Lateness) -> Bool {
 }
 
 // Whether a late call at `now` takes the sampler back. If so, that goes on record and ends the run.
-pub fn Lateness.try_going_back(edit self, now: MonotonicTime, interval: Interval) -> Bool {
+pub fn Lateness.try_going_back(edit self, now: MonotonicTime, interval: Duration) -> Bool {
+  proved require interval > 0s
+
+  // A late time is never the last there is, so no gap below is as long as the longest Duration.
+  proved require now < MonotonicTime.distant_future()
+
   claim result == (old self).shows_clock_went_back(now, interval)
   claim if result { @went_back_at == now and @run_events == 0 } else { self == old self }
 

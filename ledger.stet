@@ -48,6 +48,20 @@ pub spec fn Ledger.budget_after(self, target: Target, kept: Count) -> Int {
   target * max(target * one_event / (target + @overshoot + kept), 1)
 }
 
+pub proof fn budget_shrinks(ledger: Ledger, target: Target, kept: Count, more: Count) {
+  require kept <= more
+
+  claim ledger.budget_after(target, more) <= ledger.budget_after(target, kept)
+
+  whole = target * one_event
+  shares.split_shrinks(
+    whole,
+    whole,
+    target + ledger.overshoot + more,
+    target + ledger.overshoot + kept,
+  )
+}
+
 // The volume to plan for at the start of an interval.
 pub fn Ledger.budget(self, target: Target) -> Budget {
   claim if @overshoot == 0 { result == target * one_event } else { result < target * one_event }

@@ -9,9 +9,9 @@ pub module
 
 import ./draws
 import ./groups
-import ./lateness { Lateness }
 import ./ledger { Ledger }
 import ./shares { Volume }
+import ./timeline { Timeline }
 import ./traffic { Traffic }
 
 // One event in this many is kept, and each of those stands for this many.
@@ -20,7 +20,7 @@ pub type Rate = draws.Rate
 pub type Count = shares.Count
 pub type Group = groups.Group
 pub type Target = ledger.Target
-pub type Interval = lateness.Interval
+pub type Interval = timeline.Interval
 
 pub data Settings {
   // How many events to keep in each interval, over all keys. `Sampler.set_target` changes it.
@@ -62,9 +62,7 @@ pub type Sampler {
   ledger: Ledger,
   traffic: Traffic,
   share: Volume,
-  interval_start: MonotonicTime,
-  latest: MonotonicTime,
-  lateness: Lateness,
+  timeline: Timeline,
 
   // The window is the time since the last surge or the start of the interval, and the next surge is
   // measured over it. A raise doesn't start a new one, or small raises could put off a surge for
@@ -80,33 +78,13 @@ pub type Sampler {
   claim @traffic.groups == @settings.groups and @traffic.ungrouped().places == @settings.max_keys
   claim @kept_in_budget <= @kept_before_window <= @ledger.kept
   claim @ledger.kept == @traffic.kept()
-  claim @interval_start <= @latest
   // Together, these keep a rare key whole at all times.
   claim @share >= @even_split_of_budget()
   claim @traffic.spares_rare_keys(@settings.target)
   // No call can give old intervals new targets any more easily than this.
   claim every pub method {
-    if @interval_start < old @interval_start {
-      @has_earned_going_back(old self)
-    } else {
-      @lateness.has_same_record_as(old @lateness)
-    }
+    @timeline.only_goes_back_if_earned(old @timeline, @settings.interval)
   }
-
-// The call that took the sampler back is on record. It came ten intervals or more after the last
-// that did, or else had a repeat's full run and made the next repeat ten times as hard.
-spec fn Sampler.has_earned_going_back(self, before: Sampler) -> Bool {
-  now = @lateness.went_back_at else return false
-  interval = @settings.interval
-  needed = before.lateness.events_to_repeat
-  is_spaced = before.lateness.went_back_at is not some(last) or (now - last) / interval >= 10
-  0s <= now - @interval_start < interval
-    and if is_spaced {
-      @lateness.events_to_repeat == needed
-    } else {
-      before.lateness.run_events >= needed and @lateness.events_to_repeat == 10 * needed
-    }
-}
 
 // An even split of the latest recalculation's budget, in a Volume's fractions of an event.
 spec fn Sampler.even_split_of_budget(self) -> Int {
@@ -161,8 +139,9 @@ pub fn Sampler.new(settings: Settings, now: MonotonicTime) -> Sampler {
   claim every key: Text { result.estimate(key) == 0 and result.rate(key) == 1 }
   claim every pool in result.traffic.pools { pool.events == 0 and pool.places_taken() == 0 }
   claim result.waiting_target is none
-  claim result.interval_start == now and result.lateness.run_events == 0
-  claim result.lateness.went_back_at is none and result.lateness.events_to_repeat == 1000
+  spec lateness = result.timeline.lateness
+  claim result.timeline.start == now and lateness.run_events == 0
+  claim lateness.went_back_at is none and lateness.events_to_repeat == 1000
 
   unspent = Ledger.new()
   Sampler {
@@ -170,9 +149,7 @@ pub fn Sampler.new(settings: Settings, now: MonotonicTime) -> Sampler {
     ledger: unspent,
     traffic: Traffic.new(settings.groups, settings.max_keys),
     share: shares.fit_share([], unspent.budget(settings.target)),
-    interval_start: now,
-    latest: now,
-    lateness: Lateness.new(),
+    timeline: Timeline.new(now),
     window_start: now,
   }
 }
@@ -224,16 +201,10 @@ pub fn Sampler.sample(edit self, key: Str, id: [u8], now: MonotonicTime) -> Rate
   claim if @kept_before_window != earlier { @has_rates_in_order() }
 
   // It counts in the interval that `advance` leaves, and adds to the run if it's late for that one.
-  claim @interval_start == before.interval_start and @lateness.has_same_record_as(before.lateness)
-  claim if now < @interval_start {
-    @lateness.run_events == before.lateness.run_events + 1
-      and @lateness.run_earliest == min(before.lateness.run_earliest, now)
-  } else {
-    @lateness.run_events == 0
-  }
+  claim @timeline.has_counted(now, before.timeline)
 
   @advance(now)
-  if now < @interval_start { @lateness.add_to_run(now) }
+  @timeline.add_event(now)
   weight = draws.judge(id, @rate(key), @settings.salt)
   spec budget = @ledger.budget_after(@settings.target, @kept_in_budget)
   spec keys = @traffic.sharers()
@@ -323,11 +294,9 @@ pub fn Sampler.overshoot(self) -> Count { @ledger.overshoot }
 // part of it, unless a long run of late events shows that the clock has gone back.
 pub fn Sampler.advance(edit self, now: MonotonicTime) {
   spec interval = (old @settings).interval
-  spec is_late = now < old @interval_start
-  spec goes_back = is_late and (old @lateness).shows_clock_went_back(now, interval)
-
-  // Going back ends one ordinary interval, however far it goes.
-  spec ended = if goes_back { 1 } else { (now - old @interval_start) / interval }
+  spec ended = (old @timeline).intervals_ended(now, interval)
+  claim @timeline.follows(old @timeline, now, interval)
+  claim if ended < 1 { identical(self, Sampler { ..old self, timeline: @timeline }) }
 
   // `silence` is how many empty intervals in a row have ended, with those that earlier calls ended.
   spec had_events = (old @traffic).has_events()
@@ -341,23 +310,6 @@ pub fn Sampler.advance(edit self, now: MonotonicTime) {
   claim if ended >= 1 {
     @settings == Settings { ..old @settings, target } and @waiting_target is none
   }
-
-  claim now - @interval_start < @settings.interval
-  claim if ended < 1 {
-    identical(self, Sampler { ..old self, latest: @latest, lateness: @lateness })
-  }
-
-  // The new interval is the one on the grid that holds `now`.
-  claim if ended >= 1 { @interval_start <= now }
-  claim (@interval_start - old @interval_start) % interval == 0s
-  claim @latest == if ended >= 1 { now } else { max(old @latest, now) }
-  claim if is_late and not goes_back {
-    @lateness == old @lateness
-  } else {
-    @lateness.run_events == 0
-  }
-
-  claim if goes_back { @lateness.went_back_at == now }
 
   claim if ended >= 1 {
     @overshoot() == max(min(unpaid, 9 * target) - (ended - 1) * target, 0)
@@ -427,7 +379,7 @@ pub fn Sampler.advance(edit self, now: MonotonicTime) {
   }
 
   // A first surge's pace is measured from the start of its interval.
-  claim if ended >= 1 { @window_start == @interval_start }
+  claim if ended >= 1 { @window_start == @timeline.start }
 
   // Nothing is left of the last interval's surges: neither their paces, nor their lower budgets.
   claim if ended >= 1 {
@@ -443,24 +395,10 @@ pub fn Sampler.advance(edit self, now: MonotonicTime) {
     }
   }
 
-  elapsed = now - @interval_start
-  if elapsed < 0s {
-    if not @lateness.try_going_back(now, @settings.interval) { return }
-  } else {
-    @lateness.end_run()
-  }
+  intervals_ended = @timeline.advance(now, @settings.interval)
+  if intervals_ended == 0 { return }
 
-  if 0s <= elapsed < @settings.interval {
-    @latest = max(@latest, now)
-    return
-  }
-
-  intervals_ended = if elapsed < 0s { 1 } else { elapsed / @settings.interval }
-  @interval_start += elapsed.round_down(@settings.interval)
-  spec steps = elapsed.micros().floor_div(interval.micros())
-  prove (@interval_start - old @interval_start).micros() == steps * interval.micros()
-  @latest = now
-  @window_start = @interval_start
+  @window_start = @timeline.start
   @kept_before_window = 0
   @kept_in_budget = proof_only(0)
   next_target = @waiting_target.take() else @settings.target
@@ -493,9 +431,8 @@ pub fn Sampler.set_target(edit self, target: Target, now: MonotonicTime) {
   claim @kept() == before.kept() and @overshoot() == before.overshoot()
 
   // It doesn't move the interval, or what the next surge is measured from.
-  claim @interval_start == before.interval_start and @lateness == before.lateness
-  claim @window_start == before.window_start and @latest == before.latest
-  claim @kept_before_window == before.kept_before_window
+  claim @timeline == before.timeline
+  claim @window_start == before.window_start and @kept_before_window == before.kept_before_window
   claim every key: Text { @traffic.in_window(key) == before.traffic.in_window(key) }
 
   // Nobody who asks for more detail gets less, and a raise is a recalculation like any other.
@@ -544,7 +481,7 @@ fn Sampler.tighten(edit self) {
   claim every key: Text { @rate(key) >= (old self).rate(key) }
 
   // Each estimate rises to its key's own pace, or to that of a key that has had no more events.
-  spec window = old @latest - old @window_start
+  spec window = old @timeline.latest - old @window_start
   spec interval = (old @settings).interval
   spec target = (old @settings).target
   claim every key: Text {
@@ -558,18 +495,20 @@ fn Sampler.tighten(edit self) {
   claim every key: Text { @traffic.need(key) == (old @traffic).need(key) }
   claim @traffic.has_same_counts_as(old @traffic)
     and every key: Text { @traffic.in_window(key) == 0 }
-  claim @window_start == old @latest and @kept_before_window == @kept()
+  claim @window_start == old @timeline.latest and @kept_before_window == @kept()
   claim @kept_in_budget == @kept()
 
-  estimates = @traffic.project(@latest - @window_start, @settings.interval, @settings.target)
+  estimates =
+    @traffic.project(@timeline.latest - @window_start, @settings.interval, @settings.target)
   @share = min(@share, shares.fit_share(estimates, @ledger.surge_budget(@settings.target)))
-  @window_start = @latest
+  @window_start = @timeline.latest
   @kept_before_window = @ledger.kept
   @kept_in_budget = proof_only(@ledger.kept)
 
   spec budget = @ledger.budget_after(@settings.target, @ledger.kept)
   spec earlier_budget = @ledger.budget_after(@settings.target, old @kept_in_budget)
   spec keys = @traffic.sharers()
+  proof ledger.budget_shrinks(@ledger, @settings.target, old @kept_in_budget, @ledger.kept)
   proof shares.split_shrinks(budget, earlier_budget, keys, keys)
   proof shares.split_shrinks(budget, budget, keys, max(estimates.size, 1))
 }
