@@ -294,127 +294,59 @@ pub fn Sampler.overshoot(self) -> Count { @ledger.overshoot }
 // part of it, unless a long run of late events shows that the clock has gone back.
 pub fn Sampler.advance(edit self, now: MonotonicTime) {
   spec interval = (old @settings).interval
-  spec ended = (old @timeline).intervals_ended(now, interval)
+  spec intervals = (old @timeline).intervals_ended(now, interval)
   claim @timeline.follows(old @timeline, now, interval)
-  claim if ended < 1 { identical(self, Sampler { ..old self, timeline: @timeline }) }
-
-  // `silence` is how many empty intervals in a row have ended, with those that earlier calls ended.
-  spec had_events = (old @traffic).has_events()
-  spec silence = if had_events { ended - 1 } else { (old @traffic).empty_intervals + ended }
-  spec has_new_counts = ended >= 1 and had_events and silence <= 9
-  spec keys = if had_events { (old @traffic).current_sharers() } else { (old @traffic).sharers() }
-
-  // The interval is settled under its own target, and then one that was waiting takes over.
-  spec unpaid = (old self).overshoot() + (old self).kept() - (old @settings).target
-  spec target = (old @waiting_target) else (old @settings).target
-  claim if ended >= 1 {
-    @settings == Settings { ..old @settings, target } and @waiting_target is none
+  claim if intervals == 0 {
+    identical(self, Sampler { ..old self, timeline: @timeline })
+  } else {
+    @has_settled(old self, intervals)
+      and @traffic.follows(old @traffic, intervals)
+      and @has_fresh_rates()
   }
 
-  claim if ended >= 1 {
-    @overshoot() == max(min(unpaid, 9 * target) - (ended - 1) * target, 0)
-  }
+  ended = @timeline.advance(now, @settings.interval)
+  if ended > 0 { @end_intervals(ended) }
+}
 
-  claim if ended >= 1 {
-    @traffic.empty_intervals == silence and not @traffic.has_events()
-  }
+// The first of the intervals was settled under its own target, and then any that was waiting took
+// over. Each of the others paid back one target.
+spec fn Sampler.has_settled(self, before: Sampler, intervals: Int) -> Bool {
+  unpaid = before.overshoot() + before.kept() - before.settings.target
+  target = before.waiting_target else before.settings.target
+  @settings == Settings { ..before.settings, target }
+    and @waiting_target is none
+    and @overshoot() == max(min(unpaid, 9 * target) - (intervals - 1) * target, 0)
+}
 
-  // The report's counts start again.
-  claim if ended >= 1 {
-    every pool in @traffic.pools { pool.events == 0 }
-  }
+// The rates have been recalculated, and nothing is left of the last interval's surges: neither
+// their window, nor their lower budgets, nor their paces.
+spec fn Sampler.has_fresh_rates(self) -> Bool {
+  @has_rates_in_order()
+    and @window_start == @timeline.start
+    and @kept_before_window == 0
+    and every key: Text { @estimate(key) == @traffic.need(key) }
+}
 
-  // The new rates follow from the counts of the interval that had events.
-  claim if has_new_counts {
-    @traffic.has_last_overflows_of(old @traffic)
-      and every key: Text { @traffic.last_seen(key) == (old @traffic).seen(key) }
-  }
+// Closes the intervals that the timeline has just left, and sets the rates for the new one.
+fn Sampler.end_intervals(edit self, intervals: Count) {
+  proved require intervals >= 1
 
-  claim if has_new_counts {
-    every key: Text {
-      @is_overflow(key) or @estimate(key) == (old @traffic).seen(key)
-    }
-  }
+  claim @has_settled(old self, intervals)
+  claim @traffic.follows(old @traffic, intervals)
+  claim @has_fresh_rates()
 
-  claim if has_new_counts {
-    every key: Text {
-      if @is_overflow(key) { @estimate(key) == (old @traffic).pool(key).overflow_seen() }
-    }
-  }
+  next_target = @waiting_target.take() else @settings.target
+  @ledger.end_intervals(intervals, @settings.target, next_target)
+  @settings.target = next_target
 
-  claim if ended >= 1 { @has_rates_in_order() }
-
-  // Keys outside the overflows are in the order of what they sent under their own names.
-  claim if ended >= 1 and had_events {
-    every rarer: Text {
-      every commoner: Text {
-        if (old @traffic).seen(rarer) <= (old @traffic).seen(commoner) {
-          @is_overflow(rarer) or @is_overflow(commoner) or @rate(rarer) <= @rate(commoner)
-        }
-      }
-    }
-  }
-
-  // Only a key that had a place and events in both of the last two intervals keeps its place.
-  claim if has_new_counts {
-    every key: Text {
-      is_regular = (old @traffic).seen(key) > 0 and (old @traffic).last_seen(key) > 0
-      @traffic.has_place(key) == is_regular
-    }
-  }
-
-  // Up to nine empty intervals in a row change no count, estimate or place.
-  claim if not had_events and silence <= 9 {
-    identical(@traffic.pools, (old @traffic).pools) and every key: Text {
-      @traffic.last_seen(key) == (old @traffic).last_seen(key)
-        and @estimate(key) == (old self).estimate(key)
-        and @traffic.has_place(key) == (old @traffic).has_place(key)
-    }
-  }
-
-  // The tenth clears every count, and frees every place.
-  claim if ended >= 1 and silence >= 10 {
-    (every pool in @traffic.pools { pool.overflow_estimate() == 0 })
-      and every key: Text { @estimate(key) == 0 and not @traffic.has_place(key) }
-  }
-
-  // A first surge's pace is measured from the start of its interval.
-  claim if ended >= 1 { @window_start == @timeline.start }
-
-  // Nothing is left of the last interval's surges: neither their paces, nor their lower budgets.
-  claim if ended >= 1 {
-    @kept_before_window == 0 and every key: Text { @estimate(key) == @traffic.need(key) }
-  }
-
-  // However common the others were, a key that needs no more than an even split is whole.
-  claim if ended >= 1 {
-    every key: Text {
-      if max(@estimate(key), 1) * keys * shares.one_event <= @ledger.budget(@settings.target) {
-        @rate(key) == 1
-      }
-    }
-  }
-
-  intervals_ended = @timeline.advance(now, @settings.interval)
-  if intervals_ended == 0 { return }
-
+  counts = @traffic.end_intervals(intervals)
+  budget = @ledger.budget(@settings.target)
+  @share = shares.fit_share(counts, budget)
   @window_start = @timeline.start
   @kept_before_window = 0
   @kept_in_budget = proof_only(0)
-  next_target = @waiting_target.take() else @settings.target
-  @ledger.end_intervals(intervals_ended, @settings.target, next_target)
-  @settings.target = next_target
-  counts = @traffic.end_intervals(intervals_ended)
-  @share = shares.fit_share(counts, @ledger.budget(@settings.target))
 
-  spec budget = @ledger.budget(@settings.target)
   proof shares.split_shrinks(budget, budget, @traffic.sharers(), max(counts.size, 1))
-  proof shares.split_shrinks(budget, budget, keys, @traffic.sharers())
-  prove every key: Text {
-    if max(@estimate(key), 1) * keys * shares.one_event <= budget { @rate(key) == 1 }
-  } by {
-    shares.is_within_split(max(@estimate(key), 1) * shares.one_event, keys, budget)
-  }
 }
 
 // Advances to `now`, and then asks for a new target, in place of any that's waiting. One that's

@@ -331,11 +331,43 @@ pub fn Traffic.estimates(self, competitors: Competitors) -> List<Count> {
   estimates
 }
 
-// Whether each overflow's estimate is just what it had counted in `ended`.
-pub spec fn Traffic.has_last_overflows_of(self, ended: Traffic) -> Bool {
-  @pools.size == ended.pools.size and every position, pool in @pools {
-    pool.overflow_estimate() == ended.pools[position].overflow_seen()
+// Whether this has the counts and places that `before` leaves, once its interval has ended and then
+// `intervals - 1` empty ones.
+pub spec fn Traffic.follows(self, before: Traffic, intervals: Int) -> Bool {
+  // This is how many empty intervals in a row have ended, with those that earlier calls ended.
+  silence = if before.has_events() { intervals - 1 } else { before.empty_intervals + intervals }
+  @empty_intervals == silence
+    and not @has_events()
+    and @sharers()
+      <= (if before.has_events() { before.current_sharers() } else { before.sharers() })
+    and if silence >= 10 {
+      @is_cleared()
+    } else if before.has_events() {
+      @has_last_counts_of(before)
+    } else {
+      identical(self, Traffic { ..before, empty_intervals: @empty_intervals })
+    }
+}
+
+// Whether every count is gone, and every place is free.
+spec fn Traffic.is_cleared(self) -> Bool {
+  (every pool in @pools { pool.overflow_estimate() == 0 }) and every key: Text {
+    @last_seen(key) == 0 and @estimate(key) == 0 and not @has_place(key)
   }
+}
+
+// Whether each estimate is just what its key or overflow had counted in `ended`, and the places are
+// held by just the keys that had a place and events both then and in the interval before.
+spec fn Traffic.has_last_counts_of(self, ended: Traffic) -> Bool {
+  @pools.size == ended.pools.size
+    and (every position, pool in @pools {
+      pool.overflow_estimate() == ended.pools[position].overflow_seen()
+    })
+    and every key: Text {
+      @last_seen(key) == ended.seen(key)
+        and (@is_overflow(key) or @estimate(key) == ended.seen(key))
+        and @has_place(key) == (ended.seen(key) > 0 and ended.last_seen(key) > 0)
+    }
 }
 
 // Closes the current interval, and any empty ones that followed it. Returns the counts that are the
@@ -343,29 +375,12 @@ pub spec fn Traffic.has_last_overflows_of(self, ended: Traffic) -> Bool {
 pub fn Traffic.end_intervals(edit self, intervals: Count) -> List<Count> {
   require intervals >= 1
 
-  spec had_events = (old self).has_events()
-  claim @empty_intervals
-    == if had_events { intervals - 1 } else { old @empty_intervals + intervals }
+  claim @follows(old self, intervals)
   claim result.size <= @sharers()
-  claim @sharers() <= if had_events { (old self).current_sharers() } else { (old self).sharers() }
   claim every target: Int { @spares_rare_keys(target) }
-  claim not @has_events() and @kept() == 0
+  claim @kept() == 0
   claim every key: Text { @count(key) == 0 }
   claim every key: Text { @need(key) == @estimate(key) and @in_window(key) == 0 }
-
-  claim if @empty_intervals >= 10 {
-    (every pool in @pools { pool.overflow_estimate() == 0 }) and every key: Text {
-      @last_seen(key) == 0 and @estimate(key) == 0 and not @has_place(key)
-    }
-  } else if had_events {
-    @has_last_overflows_of(old self) and every key: Text {
-      @last_seen(key) == (old self).seen(key)
-        and (@is_overflow(key) or @estimate(key) == (old self).seen(key))
-        and @has_place(key) == ((old self).seen(key) > 0 and (old self).last_seen(key) > 0)
-    }
-  } else {
-    identical(self, Traffic { ..old self, empty_intervals: @empty_intervals })
-  }
 
   if @has_events() {
     @roll_over()
