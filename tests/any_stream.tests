@@ -2,7 +2,7 @@
 // has a place.
 
 import sampler { Sampler, Settings }
-import ./feed { at, interval }
+import ./stream { at, interval }
 
 type Kind = ok | slow | error
 type Step = send(Kind, u8) | wait(u8)

@@ -1,6 +1,5 @@
 import sampler { Sampler, Settings }
-import ./feed { Feed, at, interval, lucky_id, weights }
-import ./stream { Stream }
+import ./stream { Stream, at, from_one, interval, lucky_id, weights }
 
 test "volume returns to the target after one event that's stamped a year ahead" {
   var events = Sampler.new(Settings { target: 100, interval }, at(0s)), kept = 0
@@ -22,26 +21,25 @@ test "sampling recovers, however the sampler's time got ahead and by however muc
   ahead: Intervals,
   extra_ms: u16,
 ) {
-  settings = Settings { target: 100, interval }
   load: List<(Text, Int)> = [("ok", 600), ("error", 2)]
-  var run = Feed.new(settings)
-  for _ in 0..2 { _ = run.run_interval(load) }
+  var stream = Stream.new(100, ids: from_one)
+  for _ in 0..2 { _ = stream.send_interval(load) }
 
-  bad_time = at(interval * (run.intervals + ahead) + 1ms * extra_ms)
+  bad_time = at(interval * (stream.next_interval + ahead) + 1ms * extra_ms)
   match slip {
-    :event_ahead => _ = run.sampler.sample("ok", "bad", bad_time)
-    :advance_ahead => run.sampler.advance(bad_time)
-    :made_ahead => run.sampler = Sampler.new(settings, at(interval * ahead))
-    :clock_set_back => run.intervals -= ahead
+    :event_ahead => _ = stream.sampler.sample("ok", "bad", bad_time)
+    :advance_ahead => stream.sampler.advance(bad_time)
+    :made_ahead => stream.sampler = Sampler.new(stream.sampler.settings, at(interval * ahead))
+    :clock_set_back => stream.next_interval -= ahead
   }
 
   // These give it time to go back, and to pay for what it kept on the way.
-  for _ in 0..10 { _ = run.run_interval(load) }
+  for _ in 0..10 { _ = stream.send_interval(load) }
 
   var total = 0
   for _ in 0..10 {
-    kept = run.run_interval(load)
-    expect run.sampler.estimate("ok") == 600 and weights(kept, "error") == [1, 1]
+    kept = stream.send_interval(load)
+    expect stream.sampler.estimate("ok") == 600 and weights(kept, "error") == [1, 1]
     total += kept.size
   }
 
@@ -213,35 +211,35 @@ test "volume returns to the target after a second bad time takes the sampler onl
 
 test "asking for a target can take the sampler back, and a lower one then waits" {
   var stream = Stream.new(1000)
-  stream.events.advance(at(1000s))
+  stream.advance(1000s)
   _ = stream.send(5s, [("a", 100)])
-  stream.events.set_target(10, at(25s))
-  expect stream.events.report()[0].events == 0
-  expect stream.events.settings.target == 1000 and stream.standing("a") == (100, 1)
+  stream.set_target(10, 25s)
+  expect stream.sampler.report()[0].events == 0
+  expect stream.target() == 1000 and stream.standing("a") == (100, 1)
 
-  stream.events.advance(at(30s))
-  expect stream.events.settings.target == 10 and stream.events.rate("a") == 10
+  stream.advance(30s)
+  expect stream.target() == 10 and stream.sampler.rate("a") == 10
 }
 
 test "the event that completes a repeat's run doesn't take the sampler back, but the next does" {
   var stream = Stream.new(1000)
-  stream.events.advance(at(1000s))
+  stream.advance(1000s)
   _ = stream.send(5s, [("a", 100)])
-  for time in [25s, 1000s] { stream.events.advance(at(time)) }
+  for time in [25s, 1000s] { stream.advance(time) }
   _ = stream.send(5s, [("a", 999)])
   _ = stream.send(25s, [("a", 1)])
-  expect stream.events.report()[0].events == 1000
+  expect stream.sampler.report()[0].events == 1000
 
   _ = stream.send(25s, [("a", 1)])
-  expect stream.events.report()[0].events == 1 and stream.events.estimate("a") == 1000
+  expect stream.sampler.report()[0].events == 1 and stream.sampler.estimate("a") == 1000
 }
 
 test "a source whose clock is stuck far ahead stops intervals from ending, while it keeps sending" {
   var stream = Stream.new(1000)
   for round in 0..10 {
-    for n in 0..5000 { _ = stream.send(interval * round + 2ms * n, [("a", 1)]) }
+    _ = stream.send_each(5000, n => ("a", interval * round + 2ms * n))
     _ = stream.send(24h, [("a", 1)])
   }
 
-  expect stream.events.report()[0].events == 45_010 and stream.events.report()[0].kept == 1292
+  expect stream.sampler.report()[0].events == 45_010 and stream.sampler.report()[0].kept == 1292
 }

@@ -2,7 +2,7 @@
 
 import random
 import sampler { Group, ReportRow, Sampler, Settings }
-import ./feed { at, interval, lucky_id }
+import ./stream { at, interval, lucky_id }
 import ./model { Model }
 
 type Kind = get_ok | get_error | put_ok | put_error | ping

@@ -2,7 +2,7 @@
 
 import random
 import sampler { Sampler, Settings }
-import ./feed { at, interval }
+import ./stream { at, interval }
 
 // How many are kept of one key's events, if the Nth to arrive has the time `time_of(N)`.
 fn count_kept(target: Int, count: Int, time_of: fn(Int) -> Duration) -> Int {

@@ -1,10 +1,5 @@
-import sampler { Group, Sampler, Settings }
-import ./feed { at, interval }
-import ./stream { Stream }
-
-fn new_sampler(target: Int, max_keys: Int, groups: List<Group>) -> Sampler {
-  Sampler.new(Settings { target, interval, max_keys, groups }, at(0s))
-}
+import sampler { Group }
+import ./stream { Stream, weights }
 
 fn group_of(key: Str) -> Size? {
   groups: List<Group> = [
@@ -14,7 +9,7 @@ fn group_of(key: Str) -> Size? {
     Group { prefix: "GET /cart", places: 1 },
   ]
 
-  new_sampler(100, 500, groups).group_of(key)
+  Stream.new(100, 500, groups).sampler.group_of(key)
 }
 
 test group_of {
@@ -30,13 +25,14 @@ test group_of {
 }
 
 test "a group with no prefix or suffix has every key, and hides those after it" (key: Text) {
-  events = new_sampler(100, 500, [Group { places: 0 }, Group { prefix: key, places: 1 }])
-  expect events.group_of(key) == 0
+  stream = Stream.new(100, 500, [Group { places: 0 }, Group { prefix: key, places: 1 }])
+  expect stream.sampler.group_of(key) == 0
 }
 
 test "keys are matched by their bytes, and not by how they look" {
-  events = new_sampler(100, 500, [Group { suffix: "\u{e9}", places: 1 }])
-  expect events.group_of("caf\u{e9}") == 0 and events.group_of("cafe\u{301}") is none
+  stream = Stream.new(100, 500, [Group { suffix: "\u{e9}", places: 1 }])
+  expect stream.sampler.group_of("caf\u{e9}") == 0
+    and stream.sampler.group_of("cafe\u{301}") is none
 }
 
 const errors = Group { suffix: " 500", places: 1 }
@@ -44,22 +40,22 @@ const e_keys = Group { prefix: "e", places: 1 }
 const u_keys = Group { prefix: "u", places: 0 }
 
 fn Stream.rows(self) -> List<[Int; 5]> {
-  @events.report().map(row => {
+  @sampler.report().map(row => {
     [row.places_taken, row.events, row.overflowed, row.kept, row.overflow_rate]
   })
 }
 
 fn after_flood(groups: List<Group>) -> Stream {
   var stream = Stream.new(100, 2, groups)
-  for n in 0..1000 { _ = stream.send(10ms * n, [("u{n}", 1)]) }
+  _ = stream.send_each(1000, n => ("u{n}", 10ms * n))
   stream
 }
 
 test "a group's place keeps a new error whole through a flood of other keys" {
   var stream = after_flood([errors])
-  expect stream.send(9990ms, [("GET /cart 500", 3)]) == [1, 1, 1]
-  expect stream.events.is_overflow("GET /pay 500") and stream.standing("GET /pay 500") == (0, 1)
-  expect stream.events.overflow_rate() == 29
+  expect weights(stream.send(9990ms, [("GET /cart 500", 3)]), "GET /cart 500") == [1, 1, 1]
+  expect stream.sampler.is_overflow("GET /pay 500") and stream.standing("GET /pay 500") == (0, 1)
+  expect stream.sampler.overflow_rate() == 29
   expect stream.rows() == [[1, 3, 0, 3, 1], [2, 1000, 998, 149, 29]]
 }
 
@@ -72,25 +68,25 @@ test "without the group, that error is lost" {
 test "each group has its own places and overflow, and lends nothing" {
   var stream = Stream.new(1000, 1, [Group { prefix: "e", places: 2 }, u_keys])
   _ = stream.send(0s, [("a", 1), ("b", 2), ("e1", 3), ("u1", 4), ("u2", 5)])
-  expect stream.events.is_overflow("b") and stream.events.estimate("b") == 2
-  expect stream.events.is_overflow("u3") and stream.events.estimate("u3") == 9
-  expect not stream.events.is_overflow("e2") and stream.events.estimate("e2") == 0
-  expect stream.events.rates().keys().sorted() == ["a", "e1"]
+  expect stream.sampler.is_overflow("b") and stream.sampler.estimate("b") == 2
+  expect stream.sampler.is_overflow("u3") and stream.sampler.estimate("u3") == 9
+  expect not stream.sampler.is_overflow("e2") and stream.sampler.estimate("e2") == 0
+  expect stream.sampler.rates().keys().sorted() == ["a", "e1"]
   expect stream.rows() == [[1, 3, 0, 3, 1], [0, 9, 9, 9, 1], [1, 3, 2, 3, 1]]
 
-  stream.events.advance(at(10s))
-  expect stream.events.estimate("u3") == 9
+  stream.advance(10s)
+  expect stream.sampler.estimate("u3") == 9
   expect stream.rows() == [[0, 0, 0, 0, 1], [0, 0, 0, 0, 1], [0, 0, 0, 0, 1]]
 }
 
 test "all groups share one budget, and a long silence clears them together" {
   var stream = Stream.new(100, 1, [e_keys, u_keys])
   _ = stream.send(0s, [("e1", 10), ("a", 300), ("b", 600), ("u1", 900)])
-  stream.events.advance(at(100s))
-  expect ["e1", "a", "u1"].map(key => stream.events.rate(key)) == [1, 10, 30]
-  expect stream.events.overflow_rate() == 20
+  stream.advance(100s)
+  expect ["e1", "a", "u1"].map(key => stream.sampler.rate(key)) == [1, 10, 30]
+  expect stream.sampler.overflow_rate() == 20
 
-  stream.events.advance(at(110s))
+  stream.advance(110s)
   expect stream.standing(each("e1", "a", "b", "u1")) == (0, 1)
 }
 
@@ -102,16 +98,16 @@ fn with_regular_key() -> Stream {
 
 test "a group keeps its counts and places through an empty interval" {
   var stream = with_regular_key()
-  stream.events.advance(at(30s))
-  expect stream.events.estimate("e1") == 1 and stream.events.is_overflow("e2")
+  stream.advance(30s)
+  expect stream.sampler.estimate("e1") == 1 and stream.sampler.is_overflow("e2")
   expect stream.rows()[0] == [1, 0, 0, 0, 1]
 }
 
 test "it loses them in an interval in which only other keys send" {
   var stream = with_regular_key()
   _ = stream.send(20s, [("a", 1)])
-  stream.events.advance(at(30s))
-  expect stream.events.estimate("e1") == 0 and not stream.events.is_overflow("e2")
+  stream.advance(30s)
+  expect stream.sampler.estimate("e1") == 0 and not stream.sampler.is_overflow("e2")
   expect stream.rows()[0] == [0, 0, 0, 0, 1]
 }
 
@@ -136,12 +132,12 @@ test "it counts one that has had an event" {
 
 test "going back ends the interval for a group too" {
   var stream = Stream.new(1000, 500, [e_keys])
-  stream.events.advance(at(1000s))
+  stream.advance(1000s)
   _ = stream.send(5s, [("e1", 60), ("e2", 40)])
   expect stream.rows()[0] == [1, 100, 40, 100, 1]
 
   _ = stream.send(25s, [("e1", 1)])
   expect stream.rows()[0] == [1, 1, 0, 1, 1]
-  expect stream.events.estimate("e1") == 60
-  expect stream.events.is_overflow("e2") and stream.events.estimate("e2") == 40
+  expect stream.sampler.estimate("e1") == 60
+  expect stream.sampler.is_overflow("e2") and stream.sampler.estimate("e2") == 40
 }

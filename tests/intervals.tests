@@ -1,20 +1,19 @@
 import sampler { Sampler, Settings }
-import ./feed { Feed, at, interval, weights }
-import ./stream { Stream }
+import ./stream { Stream, at, from_one, interval, weights }
 
 test "traffic within the target is kept whole" {
-  var run = Feed.new(Settings { target: 100, interval })
+  var stream = Stream.new(100, ids: from_one)
   for _ in 0..3 {
-    expect run.run_interval([("ok", 97), ("error", 3)]).size == 100
+    expect stream.send_interval([("ok", 97), ("error", 3)]).size == 100
   }
 }
 
 test "common keys are thinned to the target, and a rare one is kept whole" {
-  var run = Feed.new(Settings { target: 1010, interval })
+  var stream = Stream.new(1010, ids: from_one)
   load: List<(Text, Int)> = [("ok", 20_000), ("slow", 2000), ("error", 10)]
-  for _ in 0..5 { _ = run.run_interval(load) }
+  for _ in 0..5 { _ = stream.send_interval(load) }
   for _ in 0..5 {
-    kept = run.run_interval(load)
+    kept = stream.send_interval(load)
     expect 900 <= kept.size <= 1100
     expect weights(kept, "error") == List.filled(10, 1)
     expect 17_000 <= weights(kept, "ok").sum() <= 23_000
@@ -22,19 +21,19 @@ test "common keys are thinned to the target, and a rare one is kept whole" {
 }
 
 test "a common key keeps its rate after its first event of the next interval" {
-  var run = Feed.new(Settings { target: 100, interval })
-  _ = run.run_interval([("ok", 5000)])
-  rate = run.sampler.rate("ok")
-  _ = run.sampler.sample("ok", "first", at(interval))
-  expect run.sampler.estimate("ok") == 5000 and run.sampler.rate("ok") == rate
+  var stream = Stream.new(100, ids: from_one)
+  _ = stream.send_interval([("ok", 5000)])
+  rate = stream.sampler.rate("ok")
+  _ = stream.sampler.sample("ok", "first", at(interval))
+  expect stream.sampler.estimate("ok") == 5000 and stream.sampler.rate("ok") == rate
 }
 
 test "a key that has become rare is whole again in the next interval" {
-  var run = Feed.new(Settings { target: 100, interval })
-  _ = run.run_interval([("ok", 5000)])
-  expect run.sampler.estimate("ok") == 5000 and run.sampler.rate("ok") >= 50
-  _ = run.run_interval([("ok", 5)])
-  expect run.sampler.estimate("ok") == 5 and run.sampler.rate("ok") == 1
+  var stream = Stream.new(100, ids: from_one)
+  _ = stream.send_interval([("ok", 5000)])
+  expect stream.sampler.estimate("ok") == 5000 and stream.sampler.rate("ok") >= 50
+  _ = stream.send_interval([("ok", 5)])
+  expect stream.sampler.estimate("ok") == 5 and stream.sampler.rate("ok") == 1
 }
 
 test "a long silence clears the counts, and intervals stay on their grid" {
@@ -63,11 +62,7 @@ test "the ends of the ranges of times and targets work" {
 test "the interval in which traffic falls keeps almost nothing" {
   var stream = Stream.new(1000), kept = List<Int>()
   for round, count in [100_000, 500, 100_000, 500] {
-    for n in 0..count {
-      _ = stream.send(interval * round + interval * n / count, [("a", 1)])
-    }
-
-    kept.push(stream.events.kept())
+    kept.push(stream.send_each(count, n => ("a", interval * round + interval * n / count)).size)
   }
 
   expect kept == [1606, 4, 1610, 2]

@@ -1,12 +1,11 @@
 import sampler { Sampler, Settings }
-import ./feed { Feed, at, interval, one_off_keys, weights }
-import ./stream { Stream }
+import ./stream { Stream, at, from_one, interval, one_off_keys, weights }
 
 test "excess keys share the rate of one key with their total count" {
-  var run = Feed.new(Settings { target: 1000, interval, max_keys: 1 })
+  var stream = Stream.new(1000, max_keys: 1, ids: from_one)
   load: List<(Text, Int)> = [("ok", 3000), ("a", 2000), ("b", 1000)]
-  for _ in 0..2 { _ = run.run_interval(load) }
-  events = run.sampler
+  for _ in 0..2 { _ = stream.send_interval(load) }
+  events = stream.sampler
   expect events.is_overflow("a") and not events.is_overflow("ok")
   expect events.estimate("b") == 3000 and events.overflow_rate() >= 6
   expect events.rate(each("a", "b", "never seen")) == events.overflow_rate()
@@ -14,29 +13,29 @@ test "excess keys share the rate of one key with their total count" {
 }
 
 test "a flood of one-off keys doesn't displace a regular rare key" {
-  var run = Feed.new(Settings { target: 200, interval, max_keys: 10 })
-  for _ in 0..2 { _ = run.run_interval([("error", 3)]) }
+  var stream = Stream.new(200, max_keys: 10, ids: from_one)
+  for _ in 0..2 { _ = stream.send_interval([("error", 3)]) }
   for round in 0..4 {
-    kept = run.run_interval(one_off_keys(round, 300, 10) + [("error", 3)])
+    kept = stream.send_interval(one_off_keys(round, 300, 10) + [("error", 3)])
     expect weights(kept, "error") == [1, 1, 1]
-    expect run.sampler.rates().size == 10
+    expect stream.sampler.rates().size == 10
   }
 }
 
 test "a regular key gives up its place after an interval in which only others send" {
-  var run = Feed.new(Settings { target: 100, interval, max_keys: 1 })
-  for _ in 0..2 { _ = run.run_interval([("old", 5)]) }
-  expect run.sampler.is_overflow("new")
-  _ = run.run_interval([("new", 5)])
-  expect not run.sampler.is_overflow("new")
+  var stream = Stream.new(100, max_keys: 1, ids: from_one)
+  for _ in 0..2 { _ = stream.send_interval([("old", 5)]) }
+  expect stream.sampler.is_overflow("new")
+  _ = stream.send_interval([("new", 5)])
+  expect not stream.sampler.is_overflow("new")
 }
 
 // Two keys take both places, and then a far commoner one and a rare one go into the overflow.
-fn after_hot_overflow() -> Feed {
-  var run = Feed.new(Settings { target: 100, interval, max_keys: 2 })
-  for key in ["a", "b"] { _ = run.sampler.sample(key, key, at(0s)) }
-  _ = run.run_interval([("b", 499), ("hot", 50_000), ("error", 3)])
-  run
+fn after_hot_overflow() -> Stream {
+  var stream = Stream.new(100, max_keys: 2, ids: from_one)
+  for key in ["a", "b"] { _ = stream.sampler.sample(key, key, at(0s)) }
+  _ = stream.send_interval([("b", 499), ("hot", 50_000), ("error", 3)])
+  stream
 }
 
 test "a key that leaves the overflow starts as a new key does, however common it was" {
@@ -46,14 +45,15 @@ test "a key that leaves the overflow starts as a new key does, however common it
 }
 
 test "a common key that leaves the overflow is held as a surge, and is in order an interval later" {
-  var run = after_hot_overflow()
-  expect run.run_interval([("b", 500), ("hot", 50_000)]).size < 200
-  expect run.sampler.estimate("hot") == 50_000 and run.sampler.rate("hot") > run.sampler.rate("b")
+  var stream = after_hot_overflow()
+  expect stream.send_interval([("b", 500), ("hot", 50_000)]).size < 200
+  expect stream.sampler.estimate("hot") == 50_000
+    and stream.sampler.rate("hot") > stream.sampler.rate("b")
 }
 
 test "a rare key that leaves a busy overflow is whole at once" {
-  var run = after_hot_overflow()
-  expect weights(run.run_interval([("b", 500), ("error", 3)]), "error") == [1, 1, 1]
+  var stream = after_hot_overflow()
+  expect weights(stream.send_interval([("b", 500), ("error", 3)]), "error") == [1, 1, 1]
 }
 
 test "a key that loses its place has the overflow's rate, whatever its own count was" {
@@ -100,7 +100,7 @@ test "regular keys that fill the places keep a new one in the overflow, though i
   var stream = Stream.new(1000, 2)
   for time in [0s, 10s] { _ = stream.send(time, [("a", 1), ("b", 1)]) }
   for time in [20s, 30s] { _ = stream.send(time, [("c", 1), ("a", 1), ("b", 1)]) }
-  expect stream.events.is_overflow("c") and stream.events.rates().keys().sorted() == ["a", "b"]
-  row = stream.events.report()[0]
+  expect stream.sampler.is_overflow("c") and stream.sampler.rates().keys().sorted() == ["a", "b"]
+  row = stream.sampler.report()[0]
   expect (row.places_taken, row.events, row.overflowed, row.kept) == (2, 3, 1, 3)
 }

@@ -1,13 +1,12 @@
-import sampler { Settings }
-import ./feed { Feed, interval, weights }
+import ./stream { Stream, from_one, weights }
 
 test "the first interval's overshoot is paid back by the common key" {
-  var run = Feed.new(Settings { target: 1000, interval })
+  var stream = Stream.new(1000, ids: from_one)
   load: List<(Text, Int)> = [("ok", 20_000), ("error", 5)]
-  var total = run.run_interval(load).size
-  expect total > 1000 and run.sampler.overshoot() == total - 1000
+  var total = stream.send_interval(load).size
+  expect total > 1000 and stream.sampler.overshoot() == total - 1000
   for _ in 1..12 {
-    kept = run.run_interval(load)
+    kept = stream.send_interval(load)
     expect weights(kept, "error") == List.filled(5, 1)
     total += kept.size
   }
@@ -16,8 +15,7 @@ test "the first interval's overshoot is paid back by the common key" {
 }
 
 test "quiet intervals don't raise a later budget" {
-  settings = Settings { target: 100, interval }
-  var fresh = Feed.new(settings), rested = Feed.new(settings)
-  for _ in 0..20 { _ = rested.run_interval([]) }
-  expect rested.run_interval([("ok", 5000)]) == fresh.run_interval([("ok", 5000)])
+  var fresh = Stream.new(100, ids: from_one), rested = Stream.new(100, ids: from_one)
+  for _ in 0..20 { _ = rested.send_interval([]) }
+  expect rested.send_interval([("ok", 5000)]) == fresh.send_interval([("ok", 5000)])
 }

@@ -1,6 +1,5 @@
 import sampler { Sampler, Settings }
-import ./feed { at, interval, lucky_id }
-import ./stream { Stream }
+import ./stream { Stream, at, interval, lucky_id }
 
 test "batches that come every other interval settle near the target" {
   var events = Sampler.new(Settings { target: 100, interval: 30s }, at(0s)), kept = 0
@@ -95,8 +94,8 @@ test "an interval with one event isn't empty, even if it's dropped, late or in t
 test "a raise doesn't break a silence" {
   var stream = Stream.new(100)
   _ = stream.send(0s, [("a", 1000)])
-  stream.events.set_target(200, at(100s))
+  stream.set_target(200, 100s)
   expect stream.standing("a") == (1000, 5)
-  stream.events.advance(at(110s))
+  stream.advance(110s)
   expect stream.standing("a") == (0, 1)
 }

@@ -1,17 +1,17 @@
 import sampler { Sampler, Settings }
-import ./feed { Feed, at, interval, lucky_id, one_off_keys, weights }
+import ./stream { Stream, at, from_one, interval, lucky_id, one_off_keys, weights }
 
 const usual: List<(Text, Int)> = [("ok", 2000), ("error", 5)]
 
-fn settled() -> Feed {
-  var run = Feed.new(Settings { target: 400, interval })
-  for _ in 0..6 { _ = run.run_interval(usual) }
-  run
+fn settled() -> Stream {
+  var stream = Stream.new(400, ids: from_one)
+  for _ in 0..6 { _ = stream.send_interval(usual) }
+  stream
 }
 
 test "a hundredfold surge keeps under twice the target, and spares the rare key" {
-  var run = settled()
-  kept = run.run_interval(usual + [(each("ok", "new"), 200_000)])
+  var stream = settled()
+  kept = stream.send_interval(usual + [(each("ok", "new"), 200_000)])
   expect 400 <= kept.size < 800
   expect weights(kept, "error") == List.filled(5, 1)
   expect 160_000 <= kept.sum(event => event.weight) <= 240_000
@@ -119,8 +119,11 @@ test "steady traffic that comes in one batch each interval isn't taken for a sur
 }
 
 test "a flood of new keys is held to the target, even when there are places for them all" {
-  var run = Feed.new(Settings { target: 50, interval })
+  var stream = Stream.new(50, ids: from_one)
   var total = 0
-  for round in 0..12 { total += run.run_interval(one_off_keys(round, 300, 1)).size }
+  for round in 0..12 {
+    total += stream.send_interval(one_off_keys(round, 300, 1)).size
+  }
+
   expect 540 <= total <= 660
 }
