@@ -1,22 +1,12 @@
 // Volume has to hold when events carry their own timestamps, and arrive out of order.
 
 import random
-import sampler { Sampler, Settings }
-import ./stream { at, interval }
-
-// How many are kept of one key's events, if the Nth to arrive has the time `time_of(N)`.
-fn count_kept(target: Int, count: Int, time_of: fn(Int) -> Duration) -> Int {
-  var events = Sampler.new(Settings { target, interval }, at(0s)), kept = 0
-  for n in 0..count {
-    if events.sample("a", "trace-{n}", at(time_of(n))) is not none { kept += 1 }
-  }
-
-  kept
-}
+import ./stream { Stream, interval }
 
 // Five minutes of steady traffic, whose timestamps are each off by `error_of(N)`.
 fn kept_of_steady_traffic(error_of: fn(Int) -> Duration) -> Int {
-  count_kept(1000, 1_500_000, n => 60s + 200us * n + error_of(n))
+  var stream = Stream.new(1000)
+  stream.send_each(1_500_000, n => ("a", 60s + 200us * n + error_of(n))).size
 }
 
 test "a few timestamps that are ahead, and a few that are old, don't turn sampling off" {
@@ -33,7 +23,8 @@ test "delays of up to three intervals don't add volume" {
 }
 
 test "senders that take turns to flush their last minute don't multiply the volume" {
-  kept = count_kept(1000, 200 * 6000, n => 3s * (n / 6000) + 10ms * (n % 6000))
+  var stream = Stream.new(1000)
+  kept = stream.send_each(200 * 6000, n => ("a", 3s * (n / 6000) + 10ms * (n % 6000))).size
   expect 66_000 <= kept <= 80_000
 }
 
@@ -73,8 +64,8 @@ fn Disorder.time_of(self, n: Int, edit rng: random.Rng) -> Duration {
 test "no disorder in live traffic multiplies the volume, or stops intervals from ending" (
   disorder: Disorder,
 ) {
-  var rng = random.new(1)
-  kept = count_kept(100, interval * 60 / gap, n => 60s + disorder.time_of(n, edit rng))
+  var stream = Stream.new(100), rng = random.new(1)
+  kept = stream.send_each(interval * 60 / gap, n => ("a", 60s + disorder.time_of(n, edit rng))).size
 
   // This allows for the intervals beyond each end, and for those that going back still runs twice.
   expect kept <= 9000

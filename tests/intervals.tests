@@ -1,5 +1,5 @@
 import sampler { Sampler, Settings }
-import ./stream { Stream, at, from_one, interval, weights }
+import ./stream { Stream, at, from_one, from_zero, interval, weights }
 
 test "traffic within the target is kept whole" {
   var stream = Stream.new(100, ids: from_one)
@@ -37,19 +37,19 @@ test "a key that has become rare is whole again in the next interval" {
 }
 
 test "a long silence clears the counts, and intervals stay on their grid" {
-  var events = Sampler.new(Settings { target: 10, interval }, at(0s))
-  for n in 0..500 { _ = events.sample("ok", "{n}", at(9s)) }
-  expect events.sample("ok", "a", at(115s)) == 1
-  events.advance(at(120s - 1us))
-  expect events.kept() == 1
-  events.advance(at(120s))
-  expect events.kept() == 0
+  var stream = Stream.new(10, ids: from_zero)
+  _ = stream.send(9s, [("ok", 500)])
+  expect stream.sampler.sample("ok", "a", at(115s)) == 1
+  stream.advance(120s - 1us)
+  expect stream.sampler.kept() == 1
+  stream.advance(120s)
+  expect stream.sampler.kept() == 0
 }
 
 test "an event from an earlier time counts in the current interval" {
-  var events = Sampler.new(Settings { target: 10, interval }, at(0s))
-  for elapsed in [15s, 5s, -1h, 16s] { _ = events.sample("ok", "a", at(elapsed)) }
-  expect events.kept() == 4
+  var stream = Stream.new(10, ids: :same("a"))
+  for time in [15s, 5s, -1h, 16s] { _ = stream.send(time, [("ok", 1)]) }
+  expect stream.sampler.kept() == 4
 }
 
 test "the ends of the ranges of times and targets work" {

@@ -1,5 +1,4 @@
-import sampler { Sampler, Settings }
-import ./stream { Stream, at, from_one, interval, one_off_keys, weights }
+import ./stream { Stream, at, from_one, from_zero, interval, one_off_keys, weights }
 
 test "excess keys share the rate of one key with their total count" {
   var stream = Stream.new(1000, max_keys: 1, ids: from_one)
@@ -65,30 +64,26 @@ test "a key that loses its place has the overflow's rate, whatever its own count
 }
 
 test "with no places, every key is in the overflow" {
-  var events = Sampler.new(Settings { target: 10, interval, max_keys: 0 }, at(0s))
-  for n in 0..1000 { _ = events.sample("key {n}", "{n}", at(5s)) }
-  expect events.rates().is_empty() and events.overflow_rate() >= 50
+  var stream = Stream.new(10, max_keys: 0, ids: from_zero)
+  _ = stream.send_each(1000, n => ("key {n}", 5s))
+  expect stream.sampler.rates().is_empty() and stream.sampler.overflow_rate() >= 50
 }
 
 // In the seventh interval, 100,000 one-off keys come before the regular events. Returns how many
 // errors were kept in all, and their rate at the end.
 fn errors_through_flood(max_keys: Int) -> (Int, Int) {
-  var events = Sampler.new(Settings { target: 1000, interval, max_keys }, at(0s))
-  var sent = 0, errors = 0
+  var stream = Stream.new(1000, max_keys), errors = 0
   for round in 0..7 {
     var keys = List.filled_by(if round == 6 { 100_000 } else { 0 }, n => "one-off {n}")
     for n in 0..5005 {
       keys.push(if n % 1001 == 500 { "err" } else { "ok" })
     }
 
-    for n, key in keys {
-      now = at(interval * round + interval * n / keys.size)
-      if events.sample(key, "trace-{sent}", now) is not none and key == "err" { errors += 1 }
-      sent += 1
-    }
+    kept = stream.send_each(keys.size, n => (keys[n], interval * round + interval * n / keys.size))
+    errors += weights(kept, "err").size
   }
 
-  (errors, events.rate("err"))
+  (errors, stream.sampler.rate("err"))
 }
 
 test "a regular error stays whole through a flood with 100 places, but not with 500" {

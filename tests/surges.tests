@@ -1,5 +1,4 @@
-import sampler { Sampler, Settings }
-import ./stream { Stream, at, from_one, interval, lucky_id, one_off_keys, weights }
+import ./stream { Stream, at, from_one, from_zero, interval, lucky, one_off_keys, weights }
 
 const usual: List<(Text, Int)> = [("ok", 2000), ("error", 5)]
 
@@ -18,65 +17,62 @@ test "a hundredfold surge keeps under twice the target, and spares the rare key"
 }
 
 test "a surge in one instant is held too, wherever it falls in the interval" {
-  var events = settled().sampler
-  now = at(interval * 6 + each(0s, 5s, interval - 1us))
-  for n in 0..5 { expect events.sample("error", "{n}", now) == 1 }
-  for n in 0..200_000 { _ = events.sample("ok", "{n}", now) }
-  expect 400 <= events.kept() < 800
-  expect events.rate("error") == 1 and events.rate("never seen") == 1
+  var stream = settled()
+  time = interval * 6 + each(0s, 5s, interval - 1us)
+  expect weights(stream.send(time, [("error", 5)], from_zero), "error") == List.filled(5, 1)
+  _ = stream.send(time, [("ok", 200_000)], from_zero)
+  expect 400 <= stream.sampler.kept() < 800
+  expect stream.sampler.rate("error") == 1 and stream.sampler.rate("never seen") == 1
 }
 
 test "a surge's rate comes from its pace, and not just from its count so far" {
-  var events = Sampler.new(Settings { target: 80, interval }, at(0s))
-  for n in 1..=91 { expect events.sample("ok", "{n}", at(10ms * n)) == 1 }
+  var stream = Stream.new(80, ids: from_one)
+  kept = stream.send_each(91, n => ("ok", 10ms * (n + 1)))
+  expect weights(kept, "ok") == List.filled(91, 1)
 
   // The budget is now 80² / (80 + 91), or 37.4 events.
-  expect events.estimate("ok") == 1000 and events.rate("ok") == 27
+  expect stream.standing("ok") == (1000, 27)
 }
 
 test "a surge of excess keys gets its rate from their pace together" {
-  var events = Sampler.new(Settings { target: 80, interval, max_keys: 0 }, at(0s))
-  for n in 1..=91 { expect events.sample("key {n}", "{n}", at(10ms * n)) == 1 }
-  expect events.estimate("never seen") == 1000 and events.overflow_rate() == 27
+  var stream = Stream.new(80, max_keys: 0, ids: from_one)
+  kept = stream.send_each(91, n => ("key {n + 1}", 10ms * (n + 1)))
+  expect kept.map(event => event.weight) == List.filled(91, 1)
+  expect stream.sampler.estimate("never seen") == 1000 and stream.sampler.overflow_rate() == 27
 }
 
 test "a surge after an earlier one is caught just as soon" {
-  var events = Sampler.new(Settings { target: 80, interval }, at(0s))
+  var stream = Stream.new(80)
 
   // The ten empty intervals between them clear the first one's count, and pay back its overshoot.
   for start in [0s, interval * 11] {
-    for n in 1..=90 { _ = events.sample("ok", "{n}", at(start + 10ms * n)) }
-    expect events.estimate("ok") == 90 and events.rate("ok") == 1
-    _ = events.sample("ok", "91", at(start + 910ms))
-    expect events.estimate("ok") == 1000 and events.rate("ok") == 27
+    _ = stream.send_each(90, n => ("ok", start + 10ms * (n + 1)), from_one)
+    expect stream.standing("ok") == (90, 1)
+    _ = stream.send(start + 910ms, [("ok", 1)])
+    expect stream.standing("ok") == (1000, 27)
   }
 }
 
 test "a surge while overshoot is owed is caught sooner, and held tighter" {
-  var events = Sampler.new(Settings { target: 80, interval }, at(0s))
-  for _ in 0..239 { _ = events.sample("ok", lucky_id, at(0s)) }
+  var stream = Stream.new(80, ids: lucky)
+  _ = stream.send(0s, [("ok", 239)])
 
   // An interval with one event leaves the key rare again.
-  _ = events.sample("ok", lucky_id, at(interval))
-  events.advance(at(interval * 2))
-  expect events.overshoot() == 80
+  _ = stream.send(interval, [("ok", 1)])
+  stream.advance(interval * 2)
+  expect stream.sampler.overshoot() == 80
 
   // The budget starts at 80² / (80 + 80), or 40 events, and falls to 80² / (80 + 80 + 51), or 30.3.
-  for n in 1..=51 {
-    expect events.sample("ok", "{n}", at(interval * 2 + 10ms * n)) == 1
-  }
-
-  expect events.estimate("ok") == 1000 and events.rate("ok") == 33
+  kept = stream.send_each(51, n => ("ok", interval * 2 + 10ms * (n + 1)), from_one)
+  expect weights(kept, "ok") == List.filled(51, 1)
+  expect stream.standing("ok") == (1000, 33)
 }
 
 // Returns a key's estimate and rate, just after another key's surge has caused a recalculation.
 fn bystander_after_surge(count: Int) -> (Int, Int) {
-  var events = Sampler.new(Settings { target: 80, interval }, at(0s))
-  for n in 0..91 {
-    _ = events.sample(if n < count { "slow" } else { "ok" }, "{n}", at(1s))
-  }
-
-  (events.estimate("slow"), events.rate("slow"))
+  var stream = Stream.new(80, ids: from_zero)
+  _ = stream.send(1s, [("slow", count), ("ok", 91 - count)])
+  stream.standing("slow")
 }
 
 // Among two keys and the overflow, an even split of the surge's budget is 12 events, which are kept
@@ -88,32 +84,33 @@ test bystander_after_surge {
 }
 
 test "a short burst isn't thinned more than a key that has sent more" {
-  var events = Sampler.new(Settings { target: 80, interval }, at(0s)), sent = 0
-  for n in 0..91 { _ = events.sample("error", "{n}", at(0s)) }
+  var stream = Stream.new(80, ids: from_zero), sent = 0
+  _ = stream.send(0s, [("error", 91)])
 
   // The burst's last event set off a recalculation, and so does every 11th that's kept after it.
-  while events.kept() < 91 + 4 * 11 and sent < 1000 {
+  stream.ids = from_one
+  while stream.sampler.kept() < 91 + 4 * 11 and sent < 1000 {
     sent += 1
-    _ = events.sample("ok", "{sent}", at(10ms * sent))
+    _ = stream.send(10ms * sent, [("ok", 1)])
   }
 
   expect 91 < sent < 1000
-  expect events.rate("error") <= events.rate("ok")
+  expect stream.sampler.rate("error") <= stream.sampler.rate("ok")
 }
 
 test "a late event doesn't make a surge look steeper" {
-  var events = Sampler.new(Settings { target: 80, interval }, at(0s))
-  for n in 1..=90 { _ = events.sample("ok", "{n}", at(5s)) }
-  _ = events.sample("ok", "late", at(0s))
-  expect events.estimate("ok") == 182
+  var stream = Stream.new(80, ids: from_one)
+  _ = stream.send(5s, [("ok", 90)])
+  _ = stream.sampler.sample("ok", "late", at(0s))
+  expect stream.sampler.estimate("ok") == 182
 }
 
 test "steady traffic that comes in one batch each interval isn't taken for a surge" {
-  var events = Sampler.new(Settings { target: 1000, interval }, at(0s))
+  var stream = Stream.new(1000)
   for round in 0..10 {
-    for n in 0..10_000 { _ = events.sample("ok", "{round}/{n}", at(interval * round)) }
+    _ = stream.send(interval * round, [("ok", 10_000)], :numbered("{round}/", 0))
     if round >= 5 {
-      expect 850 <= events.kept() <= 1150 and events.estimate("ok") == 10_000
+      expect 850 <= stream.sampler.kept() <= 1150 and stream.sampler.estimate("ok") == 10_000
     }
   }
 }
