@@ -7,6 +7,7 @@
 
 pub module
 
+import hint
 import ./draws
 import ./groups
 import ./ledger { Ledger }
@@ -334,6 +335,9 @@ fn Sampler.end_intervals(edit self, intervals: Count) {
   claim @has_settled(old self, intervals)
   claim @traffic.follows(old @traffic, intervals)
   claim @has_fresh_rates()
+
+  // With this out of line, `advance` is small enough to be inlined for every event.
+  hint.no_inline()
 
   next_target = @waiting_target.take() else @settings.target
   @ledger.end_intervals(intervals, @settings.target, next_target)
