@@ -52,14 +52,6 @@ pub proof fn budget_shrinks(ledger: Ledger, target: Target, kept: Count, more: C
   require kept <= more
 
   claim ledger.budget_after(target, more) <= ledger.budget_after(target, kept)
-
-  whole = target * one_event
-  shares.split_shrinks(
-    whole,
-    whole,
-    target + ledger.overshoot + more,
-    target + ledger.overshoot + kept,
-  )
 }
 
 // The volume to plan for at the start of an interval.

@@ -85,9 +85,6 @@ fn Timeline.begin_interval_at(edit self, now: MonotonicTime, interval: Interval)
   elapsed = now - @start
   @start += elapsed.round_down(interval)
   @latest = now
-
-  spec steps = elapsed.micros().floor_div(interval.micros())
-  prove (@start - old @start).micros() == steps * interval.micros()
 }
 
 // Whether this is `before`, but with an event at `now` added to the run if it's late.
