@@ -9,15 +9,29 @@ Add it with `stet add PATH/TO/THIS/FOLDER telemetry/sampler`.
 import telemetry/sampler { Sampler, Settings }
 
 fn main() {
-  settings = Settings { target: 1000, interval: 30s, max_keys: 100 }
-  var events = Sampler.new(settings, Clock.monotonic())
-  for request in 0..100_000 {
-    key = if request % 20_000 == 0 { "GET /cart 500" } else { "GET /cart 200" }
-    if events.sample(key, "trace-{request}", Clock.monotonic()) is some(weight) {
-      Console.print("{key} weight={weight}")
+  start = Clock.monotonic()
+  var events = Sampler.new(Settings { target: 1000, interval: 30s, max_keys: 100 }, start)
+  var sent = Map<Text, Int>(), kept = Map<Text, Int>(), weights = Map<Text, Int>()
+
+  // An event comes every millisecond. A live service would pass Clock.monotonic() as its time.
+  for n in 0..300_000 {
+    key = if n % 20_000 == 19_999 { "GET /cart 500" } else { "GET /cart 200" }
+    sent.increment(key)
+    if events.sample(key, "trace-{n}", start + 1ms * n) is some(weight) {
+      // This is where you'd send the event on, with its weight.
+      kept.increment(key)
+      weights.get_or_insert(key, 0) += weight
     }
   }
+
+  for key, count in sent {
+    Console.print("{key}: sent {count}, kept {kept[key]}, weights add up to {weights[key]}")
+  }
 }
+```
+```
+GET /cart 200: sent 299985, kept 9937, weights add up to 300353
+GET /cart 500: sent 15, kept 15, weights add up to 15
 ```
 
 It asks for 100 places because the budget is split among all that are taken, and the default of 500 is too many for this target. With 500, a flood of one-off keys can take a regular error with five events to a rate of 5. With 100, that error stays whole.
