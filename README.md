@@ -172,7 +172,7 @@ Proved:
 - Given estimates and a budget, the search finds the share that plans nearest to that budget, of those from an even split up to twice the budget.
 - When an interval with events ends, a key's estimate becomes the count under its own name, or the overflow's count if the key is now in the overflow.
 - A *surge* comes at the very event by which an interval has kept more than its budget and an eighth of the target, and again after every further eighth. No other event recalculates the rates early, and a surge never makes one denser.
-- A surge raises a key's estimate to its projected pace, unless the key has had no more than an even split of the target. An estimate goes higher only to match the pace of a key that has had no more events in this interval, so a burst can thin a commoner key too.
+- A surge raises a key's estimate to its projected pace, unless the key has had no more than an even split of the target. An estimate goes higher only to match the pace of a key or an overflow, in any group, that has had no more events in this interval, so a burst can thin a commoner key too.
 - Every kept event is counted against the target. Overshoot is carried over, up to nine targets' worth, and any overshoot lowers the budget until it's paid back.
 
 ## Silences and late events
