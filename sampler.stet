@@ -7,7 +7,6 @@
 
 pub module
 
-import hint
 import ./draws
 import ./groups
 import ./ledger { Ledger }
@@ -293,7 +292,9 @@ pub fn Sampler.overshoot(self) -> Count { @ledger.overshoot }
 // Recalculates the rates if the interval has ended. `sample` does this itself, so it's only needed
 // before reading rates after a silence. A time before the current interval is late, and counts as
 // part of it, unless a long run of late events shows that the clock has gone back.
-pub fn Sampler.advance(edit self, now: MonotonicTime) {
+//
+// It's inline because every event calls it, and nearly always ends no interval.
+pub inline fn Sampler.advance(edit self, now: MonotonicTime) {
   spec interval = (old @settings).interval
   spec intervals = (old @timeline).intervals_ended(now, interval)
   claim @timeline.follows(old @timeline, now, interval)
@@ -335,9 +336,6 @@ fn Sampler.end_intervals(edit self, intervals: Count) {
   claim @has_settled(old self, intervals)
   claim @traffic.follows(old @traffic, intervals)
   claim @has_fresh_rates()
-
-  // With this out of line, `advance` is small enough to be inlined for every event.
-  hint.no_inline()
 
   next_target = @waiting_target.take() else @settings.target
   @ledger.end_intervals(intervals, @settings.target, next_target)
